@@ -1,0 +1,22 @@
+# Notes
+
+## Open questions
+- **Can the brake slip?** The spec brakes on a gust, and a locked drum can't relieve the line. The
+  package follows the spec, so a rig needs a brake that slips below the line's breaking load.
+- **Should a person have to release the brake?** The spec gives the operator no input but a rate, so
+  the brake releases by itself after enough calm readings, and the winch ramps to the current
+  request. A rig that wants a manual restart has to request 0 until its operator says so.
+- **What is a gust?** The spec doesn't say. Here it's one reading that is above a limit, or too far
+  above the valid reading before it. Nothing is filtered, so a noise spike brakes too.
+- **Should the winch pay out unasked to cap the tension?** Here it does, at a rate that the rig
+  chooses. The package doesn't know how much line is left, so that rate may be 0.
+
+## Rules that must always hold
+1. The winch never jerks the line: its rate changes by at most the ramp limit per tick, unless it
+   brakes.
+2. The winch never reels in while the measured tension is above the cap.
+3. A gust puts the brake on, in the tick that measures it.
+4. The winch never runs blind for long: the brake is on within a fixed number of ticks of the last
+   valid reading.
+5. The brake stays on until the line has been calm, and otherwise the winch does as I ask.
+6. Braking never waits for memory: a tick doesn't allocate or free any, and doesn't crash.
