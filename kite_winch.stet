@@ -8,18 +8,29 @@ must not panic
 // Millimeters of line per second. A positive rate pays out, and a negative one reels in.
 pub type Rate = Int
 
+pub type Newtons = Int
+
 pub data Settings {
   // The most that the rate may change from one tick to the next.
   ramp_limit: Int where it >= 1,
+  // The brake is on this many ticks after the last valid reading.
+  signal_timeout: Int where it >= 1,
+  // How many calm readings it takes to release the brake.
+  release_readings: Int where it >= 1,
+  // A lower reading is a sensor fault. Set it below 0 if a slack line can read slightly negative.
+  lowest_reading: Newtons = 0,
 }
 
+// Why the brake is on.
+pub type Cause = no_signal
+
 // What the motor is to do until the next tick. It can't be told to run against its brake.
-pub type Command = run(Rate) | brake
+pub type Command = run(Rate) | brake(Cause)
 
 pub fn Command.rate(self) -> Rate {
   match self {
     :run(rate) => rate
-    :brake => 0
+    :brake(_) => 0
   }
 }
 
@@ -29,19 +40,57 @@ pub port Motor {
 }
 
 // It's unique because a copy would ramp from a rate that the motor no longer has.
-pub unique type Winch { pub readonly settings: Settings, pub readonly command: Command }
+pub unique type Winch {
+  pub readonly settings: Settings,
+  // The latest command.
+  pub readonly command: Command,
+  // How many more ticks without a valid reading it takes to lose the signal.
+  ticks_left: Int where it >= 0,
+  // How many more calm readings it takes to release the brake.
+  readings_left: Int where it >= 0,
+}
 
-// A new winch takes its drum to be at rest.
-pub fn Winch.new(settings: Settings) -> Winch { Winch { settings, command: :brake } }
+// A new winch has had no signal, so it starts with its brake on.
+pub fn Winch.new(settings: Settings) -> Winch {
+  Winch {
+    settings,
+    command: :brake(:no_signal),
+    ticks_left: 0,
+    readings_left: settings.release_readings,
+  }
+}
 
-// Runs one control tick, and returns the command that it gave the motor.
-pub fn Winch.step(edit self, requested: Rate) -> Command uses Motor {
+// Runs one control tick, and returns the command that it gave the motor. Pass none if there's no
+// new reading, since an old one that's repeated would hide a dead sensor.
+pub fn Winch.step(edit self, reading: Newtons?, requested: Rate) -> Command uses Motor {
   claim Motor.set.calls.size == 1 and Motor.set(result) called
   claim if result is :run(rate) { (rate - (old @command).rate()).abs() <= @settings.ramp_limit }
 
-  @command = :run(ramp(@command.rate(), requested, @settings.ramp_limit))
+  @advance(reading, requested)
   Motor.set(@command)
   @command
+}
+
+// Takes in one tick's inputs, and decides its command.
+fn Winch.advance(edit self, reading: Newtons?, requested: Rate) {
+  if reading is some(tension) and tension >= @settings.lowest_reading {
+    @ticks_left = @settings.signal_timeout
+    if @readings_left > 0 { @readings_left -= 1 }
+  } else if @ticks_left > 0 {
+    @ticks_left -= 1
+  }
+
+  if @ticks_left == 0 {
+    @brake(:no_signal)
+  } else if @readings_left == 0 {
+    @command = :run(ramp(@command.rate(), requested, @settings.ramp_limit))
+  }
+}
+
+// Engages the brake, or starts its hold again.
+fn Winch.brake(edit self, cause: Cause) {
+  @command = :brake(cause)
+  @readings_left = @settings.release_readings
 }
 
 // Returns the rate that's nearest to the target, of those within the limit of the current one.

@@ -1,18 +1,65 @@
 with Motor = FakeMotor {}
 
-const settings = Settings { ramp_limit: 100 }
+const settings = Settings { ramp_limit: 100, signal_timeout: 3, release_readings: 2 }
+
+// Runs a tick for each reading, and returns the commands.
+fn Winch.feed(edit self, readings: List<Newtons?>, requested: Rate) -> List<Command> {
+  readings.map(reading => @step(reading, requested))
+}
+
+// Returns a winch that has settled at a rate, with 500 N on its line. The test's own motor doesn't
+// see those ticks.
+fn running_at(rate: Rate, chosen: Settings = settings) -> Winch {
+  var winch = Winch.new(chosen)
+  with Motor = FakeMotor {} { _ = winch.feed(List.filled(20, some(500)), rate) }
+  expect winch.command == :run(rate)
+  winch
+}
 
 test "the rate ramps to each request, and doesn't overshoot" {
-  var winch = Winch.new(settings)
-  for requested in [250, 250, 250, 250, -120, -120, -120, -120] { _ = winch.step(requested) }
+  var winch = running_at(0)
+  for requested in [250, 250, 250, 250, -120, -120, -120, -120] { _ = winch.step(500, requested) }
   expect Motor.rates() == [100, 200, 250, 250, 150, 50, -50, -120]
 }
 
 test "the most extreme requests are ramped like any other" {
-  var winch = Winch.new(Settings { ..settings, ramp_limit: Int.max_value() })
+  var winch = running_at(0, Settings { ..settings, ramp_limit: Int.max_value() })
   for requested in [Int.max_value(), Int.min_value(), Int.min_value(), Int.min_value()] {
-    _ = winch.step(requested)
+    _ = winch.step(500, requested)
   }
 
   expect Motor.rates() == [Int.max_value(), 0, -Int.max_value(), Int.min_value()]
+}
+
+test "a new winch stays braked until it has had enough readings" {
+  var winch = Winch.new(settings)
+  expect winch.feed([none, 500, 500], 300) == [:brake(:no_signal), :brake(:no_signal), :run(100)]
+}
+
+test "the winch runs through a short dropout" {
+  var winch = running_at(300)
+  expect winch.feed([none, none, 500, none, none], 300).all(command => command == :run(300))
+}
+
+test "the brake is on at the timeout, whether readings are missing or faulty" {
+  var winch = running_at(300)
+  bad: Newtons? = each(none, some(-1), some(Int.min_value()))
+  expect winch.feed([bad, bad, bad], 300) == [:run(300), :run(300), :brake(:no_signal)]
+}
+
+test "a slack line may read as low as the settings allow" {
+  var winch = running_at(-100, Settings { ..settings, lowest_reading: -20, signal_timeout: 1 })
+  expect winch.feed([-20, -21], -100) == [:run(-100), :brake(:no_signal)]
+}
+
+test "a sensor that's slower than the tick still releases the brake" {
+  var winch = Winch.new(settings)
+  _ = winch.feed([500, none, none, 500, none, none], 300)
+  expect Motor.rates() == [0, 0, 0, 100, 200, 300]
+}
+
+test "losing the signal again starts the hold again" {
+  var winch = Winch.new(settings)
+  _ = winch.feed([500, none, none, none, 500, 500], 300)
+  expect Motor.rates() == [0, 0, 0, 0, 0, 100]
 }
