@@ -13,6 +13,10 @@ pub type Newtons = Int
 pub data Settings {
   // The most that the rate may change from one tick to the next.
   ramp_limit: Int where it >= 1,
+  // A reading above this is a gust.
+  gust_tension: Newtons,
+  // So is one that's more than this above the valid reading before it.
+  gust_rise: Newtons where it >= 0,
   // The brake is on this many ticks after the last valid reading.
   signal_timeout: Int where it >= 1,
   // How many calm readings it takes to release the brake.
@@ -22,7 +26,7 @@ pub data Settings {
 }
 
 // Why the brake is on.
-pub type Cause = no_signal
+pub type Cause = gust | no_signal
 
 // What the motor is to do until the next tick. It can't be told to run against its brake.
 pub type Command = run(Rate) | brake(Cause)
@@ -44,6 +48,8 @@ pub unique type Winch {
   pub readonly settings: Settings,
   // The latest command.
   pub readonly command: Command,
+  // The latest valid reading.
+  pub readonly tension: Newtons?,
   // How many more ticks without a valid reading it takes to lose the signal.
   ticks_left: Int where it >= 0,
   // How many more calm readings it takes to release the brake.
@@ -55,6 +61,7 @@ pub fn Winch.new(settings: Settings) -> Winch {
   Winch {
     settings,
     command: :brake(:no_signal),
+    tension: none,
     ticks_left: 0,
     readings_left: settings.release_readings,
   }
@@ -73,18 +80,29 @@ pub fn Winch.step(edit self, reading: Newtons?, requested: Rate) -> Command uses
 
 // Takes in one tick's inputs, and decides its command.
 fn Winch.advance(edit self, reading: Newtons?, requested: Rate) {
+  var has_gust = false
   if reading is some(tension) and tension >= @settings.lowest_reading {
+    has_gust = @is_gust(tension)
+    @tension = tension
     @ticks_left = @settings.signal_timeout
     if @readings_left > 0 { @readings_left -= 1 }
   } else if @ticks_left > 0 {
     @ticks_left -= 1
   }
 
-  if @ticks_left == 0 {
+  if has_gust {
+    @brake(:gust)
+  } else if @ticks_left == 0 {
     @brake(:no_signal)
   } else if @readings_left == 0 {
     @command = :run(ramp(@command.rate(), requested, @settings.ramp_limit))
   }
+}
+
+// A rise across a dropout isn't spread over its ticks, since it may all have come in one of them.
+fn Winch.is_gust(self, tension: Newtons) -> Bool {
+  tension > @settings.gust_tension
+    or (@tension is some(previous) and i128(tension) - previous > @settings.gust_rise)
 }
 
 // Engages the brake, or starts its hold again.

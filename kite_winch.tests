@@ -1,6 +1,12 @@
 with Motor = FakeMotor {}
 
-const settings = Settings { ramp_limit: 100, signal_timeout: 3, release_readings: 2 }
+const settings = Settings {
+  ramp_limit: 100,
+  gust_tension: 1500,
+  gust_rise: 600,
+  signal_timeout: 3,
+  release_readings: 2,
+}
 
 // Runs a tick for each reading, and returns the commands.
 fn Winch.feed(edit self, readings: List<Newtons?>, requested: Rate) -> List<Command> {
@@ -62,4 +68,32 @@ test "losing the signal again starts the hold again" {
   var winch = Winch.new(settings)
   _ = winch.feed([500, none, none, none, 500, 500], 300)
   expect Motor.rates() == [0, 0, 0, 0, 0, 100]
+}
+
+test "a reading above the gust tension brakes at once, from any rate" {
+  rate = each(-800, 0, 800)
+  var winch = running_at(rate, Settings { ..settings, gust_tension: 900 })
+  expect winch.feed([900, 901], rate) == [:run(rate), :brake(:gust)]
+}
+
+test "a sharp rise brakes at once, even across a dropout" {
+  var winch = running_at(300)
+  expect winch.feed([0, 600, 0, none, 601], 300)[3..] == [:run(300), :brake(:gust)]
+}
+
+test "a first reading isn't a rise, and nor is a fall" {
+  var winch = Winch.new(settings)
+  expect winch.feed([900, 0], 300) == [:brake(:no_signal), :run(100)]
+}
+
+test "a reading that's off the scale is a gust, and not a dropout" {
+  var winch = running_at(300, Settings { ..settings, lowest_reading: Int.min_value() })
+  expect winch.feed([Int.max_value(), Int.min_value(), 0], 300)
+    .all(command => command == :brake(:gust))
+}
+
+test "the brake holds until a gust has passed, and then the rate ramps from rest" {
+  var winch = running_at(300)
+  _ = winch.feed([1600, 1600, 1400, 1600, 900, none, 900, 900], 300)
+  expect Motor.rates() == [0, 0, 0, 0, 0, 0, 100, 200]
 }
