@@ -13,6 +13,10 @@ pub type Newtons = Int
 pub data Settings {
   // The most that the rate may change from one tick to the next.
   ramp_limit: Int where it >= 1,
+  // Above this tension the winch doesn't reel in.
+  tension_cap: Newtons,
+  // Above the cap it ramps to this payout rate, unless more was requested. With 0, it only stops.
+  relief_rate: Rate where it >= 0,
   // A reading above this is a gust.
   gust_tension: Newtons,
   // So is one that's more than this above the valid reading before it.
@@ -23,10 +27,11 @@ pub data Settings {
   release_readings: Int where it >= 1,
   // A lower reading is a sensor fault. Set it below 0 if a slack line can read slightly negative.
   lowest_reading: Newtons = 0,
-}
+} where lowest_reading <= tension_cap <= gust_tension
 
-// Why the brake is on.
-pub type Cause = gust | no_signal
+// Why the brake is on. An overload is tension above the cap while the winch is reeling in too fast
+// to stop within the ramp limit.
+pub type Cause = gust | no_signal | overload
 
 // What the motor is to do until the next tick. It can't be told to run against its brake.
 pub type Command = run(Rate) | brake(Cause)
@@ -72,6 +77,7 @@ pub fn Winch.new(settings: Settings) -> Winch {
 pub fn Winch.step(edit self, reading: Newtons?, requested: Rate) -> Command uses Motor {
   claim Motor.set.calls.size == 1 and Motor.set(result) called
   claim if result is :run(rate) { (rate - (old @command).rate()).abs() <= @settings.ramp_limit }
+  claim if @tension is some(tension) and tension > @settings.tension_cap { result.rate() >= 0 }
 
   @advance(reading, requested)
   Motor.set(@command)
@@ -95,8 +101,18 @@ fn Winch.advance(edit self, reading: Newtons?, requested: Rate) {
   } else if @ticks_left == 0 {
     @brake(:no_signal)
   } else if @readings_left == 0 {
-    @command = :run(ramp(@command.rate(), requested, @settings.ramp_limit))
+    @run(requested)
   }
+}
+
+// Ramps toward the request, as far as the cap allows.
+fn Winch.run(edit self, requested: Rate) {
+  is_over_cap = @tension is some(tension) and tension > @settings.tension_cap
+  target = if is_over_cap { max(requested, @settings.relief_rate) } else { requested }
+  rate = ramp(@command.rate(), target, @settings.ramp_limit)
+
+  // Ramping down would go on reeling in, and only the brake may stop the drum any faster.
+  if is_over_cap and rate < 0 { @brake(:overload) } else { @command = :run(rate) }
 }
 
 // A rise across a dropout isn't spread over its ticks, since it may all have come in one of them.

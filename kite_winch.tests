@@ -2,6 +2,8 @@ with Motor = FakeMotor {}
 
 const settings = Settings {
   ramp_limit: 100,
+  tension_cap: 900,
+  relief_rate: 150,
   gust_tension: 1500,
   gust_rise: 600,
   signal_timeout: 3,
@@ -96,4 +98,36 @@ test "the brake holds until a gust has passed, and then the rate ramps from rest
   var winch = running_at(300)
   _ = winch.feed([1600, 1600, 1400, 1600, 900, none, 900, 900], 300)
   expect Motor.rates() == [0, 0, 0, 0, 0, 0, 100, 200]
+}
+
+test "at the cap itself the winch still reels in" {
+  var winch = running_at(-300)
+  expect winch.step(900, -300) == :run(-300)
+}
+
+test "above the cap a slow reel-in ramps into payout, and resumes below it" {
+  var winch = running_at(-100)
+  _ = winch.feed([901, 901, 901, 900, 900, 900], -100)
+  expect Motor.rates() == [0, 100, 150, 50, -50, -100]
+  expect Motor.commands.all(command => command is :run(_))
+}
+
+test "above the cap a fast reel-in is braked, and then pays out" {
+  var winch = running_at(-101)
+  expect winch.feed([901, 901, 901], -101) == [:brake(:overload), :brake(:overload), :run(100)]
+}
+
+test "above the cap a faster payout than the relief rate is allowed" {
+  var winch = running_at(400)
+  expect winch.step(1000, 400) == :run(400)
+}
+
+test "with no relief rate the winch only stops" {
+  var winch = running_at(-50, Settings { ..settings, relief_rate: 0 })
+  expect winch.feed([1000, 1000], -50) == [:run(0), :run(0)]
+}
+
+test "a dropout doesn't lift the cap" {
+  var winch = running_at(0)
+  expect winch.feed([1000, none, -1], -300) == [:run(100), :run(150), :run(150)]
 }
