@@ -60,6 +60,7 @@ pub unique type Winch {
   // How many more calm readings it takes to release the brake.
   readings_left: Int where it >= 0,
 }
+  claim if @readings_left > 0 { @command is :brake(_) }
 
 // A new winch has had no signal, so it starts with its brake on.
 pub fn Winch.new(settings: Settings) -> Winch {
@@ -101,18 +102,17 @@ fn Winch.advance(edit self, reading: Newtons?, requested: Rate) {
   } else if @ticks_left == 0 {
     @brake(:no_signal)
   } else if @readings_left == 0 {
-    @run(requested)
+    if @next_rate(requested) is some(rate) { @command = :run(rate) } else { @brake(:overload) }
   }
 }
 
-// Ramps toward the request, as far as the cap allows.
-fn Winch.run(edit self, requested: Rate) {
+// Ramps toward the request, as far as the cap allows. Returns none if the ramp would still be
+// reeling in above the cap, since only the brake may stop the drum any faster.
+fn Winch.next_rate(self, requested: Rate) -> Rate? {
   is_over_cap = @tension is some(tension) and tension > @settings.tension_cap
   target = if is_over_cap { max(requested, @settings.relief_rate) } else { requested }
   rate = ramp(@command.rate(), target, @settings.ramp_limit)
-
-  // Ramping down would go on reeling in, and only the brake may stop the drum any faster.
-  if is_over_cap and rate < 0 { @brake(:overload) } else { @command = :run(rate) }
+  if is_over_cap and rate < 0 { none } else { rate }
 }
 
 // A rise across a dropout isn't spread over its ticks, since it may all have come in one of them.
