@@ -1,0 +1,91 @@
+// Compares the winch with a plain model, which keeps no counters and searches the whole run
+// instead.
+
+import kite_winch { Cause, Command, FakeMotor, Motor, Settings, Winch }
+
+// The ranges are small, so that values often land exactly on a limit.
+type Few = Int where 1 <= it <= 3
+type Reading = Int where -2 <= it <= 8
+type Request = Int where -6 <= it <= 6
+
+// Inputs are held for a few ticks, so that runs get up to speed and dropouts last.
+data Stretch { reading: Reading?, requested: Request, ticks: Few }
+
+data Model { settings: Settings, readings: List<Int?> = [], rate: Int = 0, trips: List<Trip> = [] }
+
+// A tick on which something called for the brake.
+data Trip { tick: Int, cause: Cause }
+
+fn Model.valid_readings_from(self, tick: Int) -> List<Int> {
+  @readings[max(tick, 0)..]
+    .filter_map(reading => reading)
+    .filter(tension => tension >= @settings.lowest_reading)
+}
+
+fn Model.is_gust_now(self) -> Bool {
+  [tension] = @valid_readings_from(@readings.size - 1) else return false
+  valid = @valid_readings_from(0)
+  rise = if valid.size > 1 { tension - valid[valid.size - 2] } else { 0 }
+  tension > @settings.gust_tension or rise > @settings.gust_rise
+}
+
+fn Model.step(edit self, reading: Int?, requested: Int) -> Command {
+  tick = @readings.size
+  @readings.push(reading)
+  is_over_cap = @valid_readings_from(0).last() is some(tension) and tension > @settings.tension_cap
+  allowed = range_of(@rate - @settings.ramp_limit, @rate + @settings.ramp_limit)
+    .filter(rate => rate >= 0 or not is_over_cap)
+
+  if @is_gust_now() {
+    @trips.push(Trip { tick, cause: :gust })
+  } else if @valid_readings_from(tick + 1 - @settings.signal_timeout).is_empty() {
+    @trips.push(Trip { tick, cause: :no_signal })
+  } else if allowed.is_empty() {
+    @trips.push(Trip { tick, cause: :overload })
+  }
+
+  trip = @trips.last() else Trip { tick: -1, cause: :no_signal }
+  if @valid_readings_from(trip.tick + 1).size < @settings.release_readings {
+    @rate = 0
+    return :brake(trip.cause)
+  }
+
+  wanted = if is_over_cap and requested < @settings.relief_rate {
+    @settings.relief_rate
+  } else {
+    requested
+  }
+
+  @rate = allowed.min_by(rate => (rate - wanted).abs()) else panic("that would be an overload")
+  :run(@rate)
+}
+
+fn range_of(low: Int, high: Int) -> List<Int> { List.filled_by(high - low + 1, i => low + i) }
+
+test "the motor gets the model's commands" (
+  stretches: List<Stretch>,
+  ramp_limit: Few,
+  signal_timeout: Few,
+  release_readings: Few,
+) with Motor = FakeMotor {} {
+  settings = Settings {
+    ramp_limit,
+    tension_cap: 3,
+    relief_rate: each(0, 2),
+    gust_tension: 6,
+    gust_rise: 4,
+    signal_timeout,
+    release_readings,
+    lowest_reading: -1,
+  }
+
+  var winch = Winch.new(settings), model = Model { settings }, expected = List<Command>()
+  for stretch in stretches {
+    for _ in 0..stretch.ticks {
+      expected.push(model.step(stretch.reading, stretch.requested))
+      expect winch.step(stretch.reading, stretch.requested) == expected.last()
+    }
+  }
+
+  expect Motor.commands == expected
+}
