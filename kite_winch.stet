@@ -56,11 +56,11 @@ pub unique type Winch {
   // The latest valid reading.
   pub readonly tension: Newtons?,
   // How many more ticks without a valid reading it takes to lose the signal.
-  ticks_left: Int where it >= 0,
+  pub readonly ticks_to_timeout: Int where it >= 0,
   // How many more calm readings it takes to release the brake.
-  readings_left: Int where it >= 0,
+  pub readonly readings_to_release: Int where it >= 0,
 }
-  claim if @readings_left > 0 { @command is :brake(_) }
+  claim if @readings_to_release > 0 { @command is :brake(_) }
 
 // A new winch has had no signal, so it starts with its brake on.
 pub fn Winch.new(settings: Settings) -> Winch {
@@ -68,8 +68,8 @@ pub fn Winch.new(settings: Settings) -> Winch {
     settings,
     command: :brake(:no_signal),
     tension: none,
-    ticks_left: 0,
-    readings_left: settings.release_readings,
+    ticks_to_timeout: 0,
+    readings_to_release: settings.release_readings,
   }
 }
 
@@ -91,17 +91,17 @@ fn Winch.advance(edit self, reading: Newtons?, requested: Rate) {
   if reading is some(tension) and tension >= @settings.lowest_reading {
     has_gust = @is_gust(tension)
     @tension = tension
-    @ticks_left = @settings.signal_timeout
-    if @readings_left > 0 { @readings_left -= 1 }
-  } else if @ticks_left > 0 {
-    @ticks_left -= 1
+    @ticks_to_timeout = @settings.signal_timeout
+    if @readings_to_release > 0 { @readings_to_release -= 1 }
+  } else if @ticks_to_timeout > 0 {
+    @ticks_to_timeout -= 1
   }
 
   if has_gust {
     @brake(:gust)
-  } else if @ticks_left == 0 {
+  } else if @ticks_to_timeout == 0 {
     @brake(:no_signal)
-  } else if @readings_left == 0 {
+  } else if @readings_to_release == 0 {
     if @next_rate(requested) is some(rate) { @command = :run(rate) } else { @brake(:overload) }
   }
 }
@@ -124,7 +124,7 @@ fn Winch.is_gust(self, tension: Newtons) -> Bool {
 // Engages the brake, or starts its hold again.
 fn Winch.brake(edit self, cause: Cause) {
   @command = :brake(cause)
-  @readings_left = @settings.release_readings
+  @readings_to_release = @settings.release_readings
 }
 
 // Returns the rate that's nearest to the target, of those within the limit of the current one.
