@@ -9,3 +9,75 @@ pub FakeMotor is Motor {
 
 // The rate on each tick so far, which is 0 while the brake is on.
 pub fn FakeMotor.rates(self) -> List<Rate> { @commands.map(command => command.rate()) }
+
+// The first tick, counting from 0, on which the brake stopped a running winch.
+pub fn FakeMotor.first_trip(self) -> Int? {
+  for tick in 1..@commands.size {
+    if @commands[tick - 1] is :run(_) and @commands[tick] is :brake(_) { return tick }
+  }
+
+  none
+}
+
+// A sensor that gives the next of its readings on each call. After the last, it's silent for good.
+pub data FakeSensor { readings: List<Newtons?>, ticks_played: Size = 0 }
+
+pub FakeSensor is TensionSensor {
+  fn read(edit self) -> Newtons? {
+    if @is_finished() { return none }
+    @ticks_played += 1
+    @readings[@ticks_played - 1]
+  }
+}
+
+pub fn FakeSensor.is_finished(self) -> Bool { @ticks_played >= @readings.size }
+
+pub data BadRecording { line_number: Int }
+
+BadRecording is Shown {
+  fn text(self) -> Text {
+    "line {@line_number} of the recording should have whole newtons, or - for a dropout"
+  }
+}
+
+// Reads a recording, which has a word for each tick: whole newtons, or - for a dropout. Words are
+// separated by spaces or lines, and # starts a comment.
+pub fn FakeSensor.replaying(recording: Str) -> FakeSensor fails BadRecording {
+  var readings = List<Newtons?>()
+  for index, line in recording.lines() {
+    problem = BadRecording { line_number: index + 1 }
+
+    // A logger may write a dropout as a blank line, and skipping it would hide the dropout.
+    if line.is_blank() { fail problem }
+    (words, _) = line.cut('#')
+    for word in words.words() {
+      readings.push(if word == "-" { none } else { some(word.to_int() else fail problem) })
+    }
+  }
+
+  FakeSensor { readings }
+}
+
+// Plays a whole recording to a new winch, with one request throughout, and returns its motor.
+pub fn replay(settings: Settings, recording: Str, requested: Rate) -> FakeMotor fails BadRecording {
+  var winch = Winch.new(settings), motor = FakeMotor {}
+  sensor = FakeSensor.replaying(recording)
+  with Motor = edit motor {
+    for reading in sensor.readings { _ = winch.step(reading, requested) }
+  }
+
+  motor
+}
+
+// These two samples are made up, and are for starting out until a rig has recordings of its own.
+pub const sample_gust = """
+  510 495 520 505 530 515 500 525 540 560  # a steady wind
+  640 1380 1920 2240 2100 1760 1410 1120   # the gust, from tick 11
+  930 780 660 590 550 530 515 520 505 510  # it dies away
+  """
+
+pub const sample_dropouts = """
+  510 495 520 505 - 515 500 - - 525  # a loose connector
+  - - - - - - - - - -                # it comes out, after the reading on tick 9
+  540 530 515 520 505 510 500 515    # it's plugged in again
+  """

@@ -48,6 +48,13 @@ pub port Motor {
   set(command: Command)
 }
 
+// The winch never calls this. A rig's program reads it and passes the answer to `Winch.step`, so
+// that its tests can put a recording in the sensor's place.
+pub port TensionSensor {
+  // Returns the reading that has arrived since the last call, if there is one.
+  read() -> Newtons?
+}
+
 // It's unique because a copy would ramp from a rate that the motor no longer has.
 pub unique type Winch {
   pub readonly settings: Settings,

@@ -1,6 +1,6 @@
 with Motor = FakeMotor {}
 
-const settings = Settings {
+const usual = Settings {
   ramp_limit: 100,
   tension_cap: 900,
   relief_rate: 150,
@@ -17,8 +17,8 @@ fn Winch.feed(edit self, readings: List<Newtons?>, requested: Rate) -> List<Comm
 
 // Returns a winch that has settled at a rate, with 500 N on its line. The test's own motor doesn't
 // see those ticks.
-fn running_at(rate: Rate, chosen: Settings = settings) -> Winch {
-  var winch = Winch.new(chosen)
+fn running_at(rate: Rate, settings: Settings = usual) -> Winch {
+  var winch = Winch.new(settings)
   with Motor = FakeMotor {} { _ = winch.feed(List.filled(20, some(500)), rate) }
   expect winch.command == :run(rate)
   winch
@@ -31,7 +31,7 @@ test "the rate ramps to each request, and doesn't overshoot" {
 }
 
 test "the most extreme requests are ramped like any other" {
-  var winch = running_at(0, Settings { ..settings, ramp_limit: Int.max_value() })
+  var winch = running_at(0, Settings { ..usual, ramp_limit: Int.max_value() })
   for requested in [Int.max_value(), Int.min_value(), Int.min_value(), Int.min_value()] {
     _ = winch.step(500, requested)
   }
@@ -40,7 +40,7 @@ test "the most extreme requests are ramped like any other" {
 }
 
 test "a new winch stays braked until it has had enough readings" {
-  var winch = Winch.new(settings)
+  var winch = Winch.new(usual)
   expect winch.feed([none, 500, 500], 300) == [:brake(:no_signal), :brake(:no_signal), :run(100)]
 }
 
@@ -56,25 +56,25 @@ test "the brake is on at the timeout, whether readings are missing or faulty" {
 }
 
 test "a slack line may read as low as the settings allow" {
-  var winch = running_at(-100, Settings { ..settings, lowest_reading: -20, signal_timeout: 1 })
+  var winch = running_at(-100, Settings { ..usual, lowest_reading: -20, signal_timeout: 1 })
   expect winch.feed([-20, -21], -100) == [:run(-100), :brake(:no_signal)]
 }
 
 test "a sensor that's slower than the tick still releases the brake" {
-  var winch = Winch.new(settings)
+  var winch = Winch.new(usual)
   _ = winch.feed([500, none, none, 500, none, none], 300)
   expect Motor.rates() == [0, 0, 0, 100, 200, 300]
 }
 
 test "losing the signal again starts the hold again" {
-  var winch = Winch.new(settings)
+  var winch = Winch.new(usual)
   _ = winch.feed([500, none, none, none, 500, 500], 300)
   expect Motor.rates() == [0, 0, 0, 0, 0, 100]
 }
 
 test "a reading above the gust tension brakes at once, from any rate" {
   rate = each(-800, 0, 800)
-  var winch = running_at(rate, Settings { ..settings, gust_tension: 900 })
+  var winch = running_at(rate, Settings { ..usual, gust_tension: 900 })
   expect winch.feed([900, 901], rate) == [:run(rate), :brake(:gust)]
 }
 
@@ -84,12 +84,12 @@ test "a sharp rise brakes at once, even across a dropout" {
 }
 
 test "a first reading isn't a rise, and nor is a fall" {
-  var winch = Winch.new(settings)
+  var winch = Winch.new(usual)
   expect winch.feed([900, 0], 300) == [:brake(:no_signal), :run(100)]
 }
 
 test "a reading that's off the scale is a gust, and not a dropout" {
-  var winch = running_at(300, Settings { ..settings, lowest_reading: Int.min_value() })
+  var winch = running_at(300, Settings { ..usual, lowest_reading: Int.min_value() })
   expect winch.feed([Int.max_value(), Int.min_value(), 0], 300)
     .all(command => command == :brake(:gust))
 }
@@ -123,7 +123,7 @@ test "above the cap a faster payout than the relief rate is allowed" {
 }
 
 test "with no relief rate the winch only stops" {
-  var winch = running_at(-50, Settings { ..settings, relief_rate: 0 })
+  var winch = running_at(-50, Settings { ..usual, relief_rate: 0 })
   expect winch.feed([1000, 1000], -50) == [:run(0), :run(0)]
 }
 
