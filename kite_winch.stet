@@ -83,6 +83,10 @@ pub fn Winch.new(settings: Settings) -> Winch {
 // Runs one control tick, and returns the command that it gave the motor. Pass none if there's no
 // new reading, since an old one that's repeated would hide a dead sensor.
 pub fn Winch.step(edit self, reading: Newtons?, requested: Rate) -> Command uses Motor {
+  claim never allocates
+  claim never frees
+  claim never panics
+  claim terminates
   claim Motor.set.calls.size == 1 and Motor.set(result) called
   claim if result is :run(rate) { (rate - (old @command).rate()).abs() <= @settings.ramp_limit }
   claim if @tension is some(tension) and tension > @settings.tension_cap { result.rate() >= 0 }

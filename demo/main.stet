@@ -1,0 +1,85 @@
+// A rig's program. It reels in through a gust, a strong wind and a sensor dropout. To start a rig
+// of your own, replace SimulatedRig with providers that talk to your hardware.
+import kite_winch { Command, Motor, Newtons, Rate, Settings, TensionSensor, Winch }
+
+const tick_period = 20ms
+const tick_count = 40
+
+const settings = Settings {
+  ramp_limit: 100,
+  tension_cap: 900,
+  relief_rate: 150,
+  gust_tension: 1500,
+  gust_rise: 600,
+  signal_timeout: 3,
+  release_readings: 2,
+}
+
+// Its wind repeats after tick_count ticks.
+type SimulatedRig { tick: Int = 0, rate: Rate = 0 } where 0 <= tick < tick_count
+
+SimulatedRig is TensionSensor {
+  fn read(edit self) -> Newtons? {
+    wind = try wind_pull(@tick)
+
+    // Reeling in tightens the line, and paying out eases it.
+    wind - @rate / 2
+  }
+}
+
+SimulatedRig is Motor {
+  fn set(edit self, command: Command) {
+    @rate = command.rate()
+    @tick = (@tick + 1) % tick_count
+  }
+}
+
+// The tension on a drum that's at rest, or none while the sensor is unplugged.
+table wind_pull(tick: Int) -> Newtons? {
+  7..=9   => 1700
+  16..=23 => 940
+  30..=34 => none
+  else    => 500
+}
+
+data Row { reading: Newtons?, command: Command }
+
+// These claims extend the package's promise to this rig's own providers.
+fn run_tick(edit winch: Winch, requested: Rate) -> Row {
+  claim never allocates
+  claim never frees
+
+  reading = TensionSensor.read()
+  Row { reading, command: winch.step(reading, requested) }
+}
+
+fn print_row(tick: Int, row: Row) {
+  reading = if row.reading is some(tension) { "{tension} N" } else { "-" }
+  action = match row.command {
+    :run(rate) => "{rate} mm/s"
+    :brake(cause) => "brake ({cause.name})"
+  }
+
+  Console.print("{tick.zero_pad(2)} {reading.pad_start(7)}  {action}")
+}
+
+fn main() {
+  var winch = Winch.new(settings), rows = List<Row>()
+  rows.reserve(tick_count)  // The loop then needs no memory between ticks either.
+
+  with Motor, TensionSensor = SimulatedRig {} {
+    // Each deadline follows from the last one, so that the rate doesn't drift.
+    var deadline = Clock.monotonic()
+    for _ in 0..tick_count {
+      rows.push(run_tick(edit winch, -300))
+      deadline += tick_period
+      :woke = Timer.sleep(max(deadline - Clock.monotonic(), 0s)) else break
+    }
+
+    // The winch only acts when it's called, so don't leave the motor running.
+    Motor.set(:brake(:no_signal))
+  }
+
+  // Printing allocates and may block, so it waits until the brake is on.
+  for tick, row in rows { print_row(tick, row) }
+}

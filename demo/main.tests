@@ -1,0 +1,16 @@
+import system { FakeLog, FakeStdout }
+
+test "the demo brakes for each cause, and keeps to its tick rate" {
+  var stdout = FakeStdout.new()
+  started = Clock.monotonic()
+  with Console = edit stdout, Log = FakeLog.new() { main() }
+  expect Clock.monotonic() - started == 800ms
+
+  printed = stdout.out.utf8_lossy()
+  lines = printed.lines()
+  expect lines.size == 40
+  expect lines[7] == "07  1850 N  brake (gust)"
+  expect lines[16] == "16  1090 N  brake (overload)"
+  expect lines[32] == "32       -  brake (no_signal)"
+  expect lines[39] == "39   650 N  -300 mm/s"
+}
