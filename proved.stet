@@ -11,8 +11,8 @@ pub data Ending { before: Command, command: Command }
 pub fn run(settings: Settings, ticks: [Tick]) -> Ending uses Motor {
   require ticks.size > 0
 
-  spec rate = result.command.rate()
-  spec rate_before = result.before.rate()
+  spec rate = rate_of(result.command)
+  spec rate_before = rate_of(result.before)
   spec is_braked = result.command is :brake(_)
   spec is_over_cap = latest_tension(settings, ticks) is some(n) and n > settings.tension_cap
   spec requested = ticks[ticks.size - 1].requested
@@ -66,6 +66,11 @@ spec fn has_seen(winch: Winch, settings: Settings, ticks: [Tick]) -> Bool {
     and (winch.readings_to_release > 0) == (winch.command is :brake(_))
     and winch.readings_to_release >= readings_owed
     and (winch.readings_to_release == readings_owed or winch.command is :brake(:overload))
+}
+
+// This isn't Command.rate, since the code uses that, and a slip there would change both sides.
+spec fn rate_of(command: Command) -> Rate {
+  if command is :run(rate) { rate } else { 0 }
 }
 
 spec fn valid_reading(settings: Settings, tick: Tick) -> Newtons? {
