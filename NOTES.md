@@ -20,3 +20,15 @@
    valid reading.
 5. The brake stays on until the line has been calm, and otherwise the winch does as I ask.
 6. Braking never waits for memory: a tick doesn't allocate or free any, and doesn't crash.
+
+## Other rules
+- Through a dropout that's shorter than the timeout, the last valid reading stands, and the winch
+  goes on following the request.
+- Such a dropout pauses the count of calm readings. A gust or a lost signal starts it again.
+- An overload holds the brake as long as a gust does, so that the drum stops before it reverses.
+- A reading above the cap can be calm, so the brake can release to pay out.
+- A rise across a dropout counts in full, as if it had come in one tick. A first reading is no rise.
+- No reading is too high to be valid, so a sensor that's off its scale counts as a gust.
+- A reading exactly at the cap or a gust limit isn't above it.
+- While the brake is held, its cause is the latest one.
+- After its recording ends, the fake sensor gives no readings.

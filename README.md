@@ -1,3 +1,113 @@
 # kite_winch
 
-A Stet package that controls a kite line winch's payout and brake through a motor port.
+A Stet package that controls a kite line winch. A rig's program calls it on every control tick with
+the latest tension reading and the requested payout rate, and it sets the motor and the brake. It
+ramps the rate, caps the tension, and brakes on a gust or a lost signal.
+
+## Using it
+
+Add it to your project with `stet add PATH/TO/THIS/FOLDER rig/kite_winch`. Then provide the `Motor`
+port, and call `step` at a fixed rate:
+
+```stet
+import rig/kite_winch { Command, Motor, Newtons, Rate, Settings, Winch }
+
+const settings = Settings {
+  ramp_limit: 100,      // The rate changes by at most 100 mm/s per tick.
+  tension_cap: 900,     // Above 900 N it doesn't reel in,
+  relief_rate: 150,     // and ramps to paying out at 150 mm/s or more. With 0 it only stops.
+  gust_tension: 1500,   // A reading above 1500 N is a gust,
+  gust_rise: 600,       // and so is a rise of over 600 N from one valid reading to the next.
+  signal_timeout: 3,    // The brake is on 3 ticks after the last valid reading.
+  release_readings: 2,  // It releases on the second calm reading.
+  lowest_reading: -20,  // A lower reading is a sensor fault. The default is 0.
+}
+
+// This stands for your motor's driver.
+type Drive { rate: Rate = 0, is_braked: Bool = true }
+
+Drive is Motor {
+  fn set(edit self, command: Command) {
+    @rate = command.rate()
+    @is_braked = command is :brake(_)
+  }
+}
+
+// With these claims, your release checks your driver for heap use too.
+fn run_tick(edit winch: Winch, reading: Newtons?, requested: Rate) -> Command {
+  claim never allocates
+  claim never frees
+
+  winch.step(reading, requested)
+}
+
+fn main() {
+  var winch = Winch.new(settings)
+  readings: List<Newtons?> = [500, 510, none, 520, 1800]
+  with Motor = Drive {} {
+    for reading in readings { Console.print("{run_tick(edit winch, reading, 250)}") }
+  }
+}
+```
+
+That prints `brake(no_signal)`, `run(100)`, `run(200)`, `run(250)` and `brake(gust)`.
+[demo/main.stet](demo/main.stet) is a whole rig with a 50 Hz loop. Build it with
+`stet build demo/main.stet -o tmp/demo`, and run `tmp/demo`.
+
+- Tension is in newtons. Rates are in mm/s, and a negative one reels in. The numbers above are only
+  an example, so choose your own for your line and tick rate.
+- Pass `none` on a tick with no new reading. An old one that's repeated looks like a live sensor.
+- The brake has three causes: `gust`, `no_signal` and `overload`. An overload is tension above the
+  cap while the winch is reeling in too fast to stop within the ramp limit.
+- A new winch starts braked. **The brake releases by itself** after `release_readings` calm readings,
+  which are valid ones that aren't gusts. The rate then ramps from 0.
+- The package acts only when it's called, and doesn't know the line's length or the motor's top
+  speed. Your rig needs its own end stops, and a watchdog that brakes if the commands stop.
+- `Motor.set` can't wait. The compiler also counts any call to the host or to C as heap use, so a
+  driver that makes one can't be under those two claims. It can store the command as `Drive` does,
+  for your loop to send straight after the tick.
+
+## Testing a rig
+
+Your tests can import fakes from the package. A recording has a word for each tick, which is whole
+newtons or `-` for a dropout. `#` starts a comment, and a blank line is refused.
+
+```stet
+import rig/kite_winch { FakeMotor, FakeSensor, TensionSensor }
+
+test "these settings brake on the first tick of a gust" {
+  motor = kite_winch.replay(settings, kite_winch.sample_gust, -300)
+  expect motor.first_trip() == 11
+}
+
+test "my tick rides out two missing readings, and brakes on the third"
+  with Motor = FakeMotor {}, TensionSensor = FakeSensor.replaying("500 500 - - -") {
+  var winch = Winch.new(settings)
+  while not TensionSensor.is_finished() { _ = run_tick(edit winch, TensionSensor.read(), 250) }
+  expect Motor.rates() == [0, 100, 200, 250, 0]
+}
+```
+
+`sample_gust` and `sample_dropouts` are made up. Load a recording of your own with
+`const storm: Str = embed "storm.txt"`.
+
+## What's proved
+
+For all settings and readings, and a run of any length ([proved.stet](proved.stet)):
+
+- The commanded rate changes by at most the ramp limit per tick, unless the command is to brake.
+- The winch is never told to reel in while the latest valid reading is above the cap.
+- The brake is commanded on the tick that measures a gust, and `signal_timeout` ticks after the last
+  valid reading. It stays on until there have been `release_readings` calm readings.
+- Only a gust, a lost signal or an overload stops a running winch, and after those calm readings only
+  an overload can keep it braked.
+- A running winch gets as near to the request as the ramp allows. Above the cap it aims for the relief
+  rate, if that's higher.
+
+Each `step` gives the motor exactly one command, which is the one that it returns. The package's own
+code in a step never allocates or frees memory, never panics and always ends. That doesn't cover your
+driver, or how fast the real brake bites.
+
+How long an overload holds the brake, and which cause is reported, are only tested, by examples and
+against a plain model. The fakes are only tested too. Settings are checked when they're built, and
+ones that are out of range, such as a cap above `gust_tension`, panic there.
