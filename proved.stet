@@ -1,19 +1,24 @@
-// Proves the rules for a run of any length. They're stated by the rig's own inputs, and not by the
-// winch's counters. This file is only here for its proofs, and users can't import it.
+// Proves the rules for a run of any length. They're stated by the rig's inputs and the motor's
+// commands, and not by the winch's own fields. This file is only here for its proofs, and users
+// can't import it.
 import ./kite_winch { Command, Motor, Newtons, Rate, Settings, Winch }
 
 pub data Tick { reading: Newtons?, requested: Rate }
 
-// The command from before a run's last tick, and the one that the tick gave.
-pub data Ending { before: Command, command: Command }
-
-// Runs a new winch. Every tick of a run is the last of some shorter one, so this covers them all.
-pub fn run(settings: Settings, ticks: [Tick]) -> Ending uses Motor {
+// Runs a new winch, and returns its commands. The claims are about the last tick. Every tick of a
+// run is the last of some shorter one, so they cover them all.
+pub fn run(settings: Settings, ticks: [Tick]) -> List<Command> uses Motor {
   require ticks.size > 0
 
-  spec rate = rate_of(result.command)
-  spec rate_before = rate_of(result.before)
-  spec is_braked = result.command is :brake(_)
+  // The motor gets one command for each tick, and no others.
+  claim result.size == ticks.size
+  claim Motor.set.calls.map(call => call.args.command) == result
+
+  spec command = latest_command(result)
+  spec command_before = latest_command(result[..ticks.size - 1])
+  spec rate = rate_of(command)
+  spec rate_before = rate_of(command_before)
+  spec is_braked = command is :brake(_)
   spec is_over_cap = latest_tension(settings, ticks) is some(n) and n > settings.tension_cap
   spec requested = ticks[ticks.size - 1].requested
 
@@ -27,13 +32,13 @@ pub fn run(settings: Settings, ticks: [Tick]) -> Ending uses Motor {
   claim if calm_readings(settings, ticks) < settings.release_readings { is_braked }
 
   // Nothing else stops a running winch, unless the ramp couldn't end a reel-in above the cap.
-  claim if result.before is :run(_) and calm_readings(settings, ticks) > 0 {
+  claim if command_before is :run(_) and calm_readings(settings, ticks) > 0 {
     is_braked == (is_over_cap and rate_before < -settings.ramp_limit)
   }
 
   // Once the line has been calm, the brake can only be on for an overload.
   claim if calm_readings(settings, ticks) >= settings.release_readings {
-    result.command is :run(_) | :brake(:overload)
+    command is :run(_) | :brake(:overload)
   }
 
   // A running winch gets as near to the request as the ramp allows, or to the relief rate.
@@ -43,30 +48,40 @@ pub fn run(settings: Settings, ticks: [Tick]) -> Ending uses Motor {
     or rate
       == max(rate_before - settings.ramp_limit, min(wanted, rate_before + settings.ramp_limit))
 
-  var winch = Winch.new(settings)
+  var winch = Winch.new(settings), commands = List<Command>()
   earlier = ticks[..ticks.size - 1]
   for done, tick in earlier {
-    invariant has_seen(winch, settings, ticks[..done])
+    invariant commands.size == done and has_seen(winch, settings, ticks[..done], commands)
+    invariant Motor.set.calls.map(call => call.args.command) == commands
 
-    _ = winch.step(tick.reading, tick.requested)
+    commands.push(winch.step(tick.reading, tick.requested))
   }
 
-  before = winch.command
   last = ticks[earlier.size]
-  Ending { before, command: winch.step(last.reading, last.requested) }
+  commands.push(winch.step(last.reading, last.requested))
+  commands
 }
 
-// How a winch's state follows from the ticks that it has had.
-spec fn has_seen(winch: Winch, settings: Settings, ticks: [Tick]) -> Bool {
+// A rig's driver reads its speed from Command.rate.
+pub proof fn driver_gets_the_commanded_rate(command: Command) {
+  claim command.rate() == rate_of(command)
+}
+
+// How a winch's state follows from the ticks that it has had, and the commands that it gave.
+spec fn has_seen(winch: Winch, settings: Settings, ticks: [Tick], commands: [Command]) -> Bool {
   readings_owed = max(settings.release_readings - calm_readings(settings, ticks), 0)
 
   winch.settings == settings
+    and winch.command == latest_command(commands)
     and winch.tension == latest_tension(settings, ticks)
     and winch.ticks_to_timeout == max(settings.signal_timeout - silent_ticks(settings, ticks), 0)
     and (winch.readings_to_release > 0) == (winch.command is :brake(_))
     and winch.readings_to_release >= readings_owed
     and (winch.readings_to_release == readings_owed or winch.command is :brake(:overload))
 }
+
+// The motor is taken to be braked before a run starts.
+spec fn latest_command(commands: [Command]) -> Command { commands.last() else :brake(:no_signal) }
 
 // This isn't Command.rate, since the code uses that, and a slip there would change both sides.
 spec fn rate_of(command: Command) -> Rate {
