@@ -117,6 +117,19 @@ test "above the cap a fast reel-in is braked, and then pays out" {
   expect winch.feed([901, 901, 901], -101) == [:brake(:overload), :brake(:overload), :run(100)]
 }
 
+test "a held brake reports its latest cause" {
+  var winch = running_at(-300)
+  expect winch.feed([901, 1600, none, none, none, 901, 901], -300) == [
+    :brake(:overload),
+    :brake(:gust),
+    :brake(:gust),
+    :brake(:gust),
+    :brake(:no_signal),
+    :brake(:no_signal),
+    :run(100),
+  ]
+}
+
 test "above the cap a faster payout than the relief rate is allowed" {
   var winch = running_at(400)
   expect winch.step(1000, 400) == :run(400)

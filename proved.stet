@@ -1,7 +1,7 @@
 // Proves the rules for a run of any length. They're stated by the rig's inputs and the motor's
 // commands, and not by the winch's own fields. This file is only here for its proofs, and users
 // can't import it.
-import ./kite_winch { Command, Motor, Newtons, Rate, Settings, Winch }
+import ./kite_winch { Cause, Command, Motor, Newtons, Rate, Settings, Winch }
 
 pub data Tick { reading: Newtons?, requested: Rate }
 
@@ -41,6 +41,12 @@ pub fn run(settings: Settings, ticks: [Tick]) -> List<Command> uses Motor {
     command is :run(_) | :brake(:overload)
   }
 
+  // Whatever its cause, a hold lasts for exactly the set number of readings.
+  claim is_braked == (readings_since_trip(settings, ticks, result) < settings.release_readings)
+
+  // The cause that's reported is the latest thing that called for the brake.
+  claim if command is :brake(cause) { cause == latest_trip(settings, ticks, result) }
+
   // A running winch gets as near to the request as the ramp allows, or to the relief rate.
   spec wanted = if is_over_cap { max(requested, settings.relief_rate) } else { requested }
 
@@ -69,15 +75,17 @@ pub proof fn driver_gets_the_commanded_rate(command: Command) {
 
 // How a winch's state follows from the ticks that it has had, and the commands that it gave.
 spec fn has_seen(winch: Winch, settings: Settings, ticks: [Tick], commands: [Command]) -> Bool {
-  readings_owed = max(settings.release_readings - calm_readings(settings, ticks), 0)
+  require commands.size == ticks.size
+
+  readings_owed = settings.release_readings - readings_since_trip(settings, ticks, commands)
+  cause = latest_trip(settings, ticks, commands)
 
   winch.settings == settings
     and winch.command == latest_command(commands)
     and winch.tension == latest_tension(settings, ticks)
     and winch.ticks_to_timeout == max(settings.signal_timeout - silent_ticks(settings, ticks), 0)
-    and (winch.readings_to_release > 0) == (winch.command is :brake(_))
-    and winch.readings_to_release >= readings_owed
-    and (winch.readings_to_release == readings_owed or winch.command is :brake(:overload))
+    and winch.readings_to_release == max(readings_owed, 0)
+    and if readings_owed > 0 { winch.command == :brake(cause) } else { winch.command is :run(_) }
 }
 
 // The motor is taken to be braked before a run starts.
@@ -122,4 +130,42 @@ spec fn calm_readings(settings: Settings, ticks: [Tick]) -> Int {
   if silent_ticks(settings, ticks) >= settings.signal_timeout { return 0 }
   earlier = calm_readings(settings, ticks[..ticks.size - 1])
   if valid_reading(settings, last) is none { earlier } else { earlier + 1 }
+}
+
+// What calls for the brake on the last tick, if anything does. An overload depends on the rate that
+// the motor had until then.
+spec fn trip(settings: Settings, ticks: [Tick], rate_before: Rate) -> Cause? {
+  if ends_in_gust(settings, ticks) { return :gust }
+  if silent_ticks(settings, ticks) >= settings.signal_timeout { return :no_signal }
+  tension = try latest_tension(settings, ticks)
+  if tension > settings.tension_cap and rate_before < -settings.ramp_limit {
+    :overload
+  } else {
+    none
+  }
+}
+
+// A run starts as if its signal had just been lost.
+spec fn latest_trip(settings: Settings, ticks: [Tick], commands: [Command]) -> Cause {
+  require commands.size == ticks.size
+
+  if ticks.size == 0 { return :no_signal }
+  earlier = commands[..ticks.size - 1]
+  trip(settings, ticks, rate_of(latest_command(earlier)))
+    else latest_trip(settings, ticks[..ticks.size - 1], earlier)
+}
+
+// The valid readings since anything last called for the brake.
+spec fn readings_since_trip(settings: Settings, ticks: [Tick], commands: [Command]) -> Int {
+  require commands.size == ticks.size
+
+  claim 0 <= result <= calm_readings(settings, ticks)
+  claim result == calm_readings(settings, ticks)
+    or latest_trip(settings, ticks, commands) is :overload
+
+  last = ticks.last() else return 0
+  earlier = commands[..ticks.size - 1]
+  if trip(settings, ticks, rate_of(latest_command(earlier))) is not none { return 0 }
+  count = readings_since_trip(settings, ticks[..ticks.size - 1], earlier)
+  if valid_reading(settings, last) is none { count } else { count + 1 }
 }
