@@ -68,6 +68,8 @@ pub unique type Winch {
   pub readonly readings_to_release: Int where it >= 0,
 }
   claim if @readings_to_release > 0 { @command is :brake(_) }
+  claim @ticks_to_timeout <= @settings.signal_timeout
+  claim @readings_to_release <= @settings.release_readings
 
 // A new winch has had no signal, so it starts with its brake on.
 pub fn Winch.new(settings: Settings) -> Winch {

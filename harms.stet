@@ -1,0 +1,58 @@
+// Proves that the worst things can't happen to a winch, whatever has happened to it before. These
+// claims share no definitions with proved.stet, so a mistake in one of its rules can't hide here.
+import ./kite_winch { Command, Motor, Newtons, Rate, Winch }
+
+// A high reading is never dismissed, whether as a sensor fault or for any other reason.
+pub fn measure(edit winch: Winch, tension: Newtons, requested: Rate) -> Command uses Motor {
+  claim if tension > winch.settings.gust_tension { result is :brake(_) }
+  claim if tension > winch.settings.tension_cap and result is :run(rate) { rate >= 0 }
+
+  winch.step(tension, requested)
+}
+
+// No request keeps the winch running once its sensor has died.
+pub fn lose_sensor(edit winch: Winch, requests: [Rate]) uses Motor {
+  require requests.size >= winch.settings.signal_timeout
+
+  claim last Motor.set(command) returned _ and command is :brake(_)
+
+  spec settings = winch.settings
+  for done, requested in requests {
+    invariant winch.settings == settings
+    invariant winch.ticks_to_timeout <= max(settings.signal_timeout - done, 0)
+    invariant if done > 0 {
+      last Motor.set(command) returned _ and command == winch.command
+    }
+
+    invariant if done >= settings.signal_timeout { winch.command is :brake(_) }
+
+    _ = winch.step(none, requested)
+  }
+}
+
+// The brake never sticks: a steady line frees it, even above the cap. That takes one reading more
+// than a hold does, since the first may be a sharp rise or an overload.
+pub fn hold_steady(edit winch: Winch, tension: Newtons, requests: [Rate]) uses Motor {
+  require winch.settings.lowest_reading <= tension <= winch.settings.gust_tension
+  require requests.size > winch.settings.release_readings
+
+  claim last Motor.set(command) returned _ and command is :run(_)
+
+  spec settings = winch.settings
+  for done, requested in requests {
+    invariant winch.settings == settings
+    invariant if done > 0 {
+      winch.tension == tension
+        and winch.readings_to_release <= max(settings.release_readings + 1 - done, 0)
+        and (tension <= settings.tension_cap or winch.command.rate() >= 0)
+    }
+
+    invariant if done > 0 {
+      last Motor.set(command) returned _ and command == winch.command
+    }
+
+    invariant if done > settings.release_readings { winch.command is :run(_) }
+
+    _ = winch.step(tension, requested)
+  }
+}
