@@ -73,6 +73,43 @@ pub proof fn driver_gets_the_commanded_rate(command: Command) {
   claim command.rate() == rate_of(command)
 }
 
+// Settings that are out of range can't exist. With a cap below the lowest reading, for example, a
+// real overload would pass for a sensor fault.
+pub proof fn settings_are_in_range(settings: Settings) {
+  claim settings.lowest_reading <= settings.tension_cap <= settings.gust_tension
+  claim settings.ramp_limit >= 1 and settings.signal_timeout >= 1 and settings.release_readings >= 1
+  claim settings.relief_rate >= 0 and settings.gust_rise >= 0
+}
+
+// All other settings are accepted, so the claims about a run leave none of them out.
+pub fn start_winch(
+  ramp_limit: Int,
+  tension_cap: Int,
+  relief_rate: Int,
+  gust_tension: Int,
+  gust_rise: Int,
+  signal_timeout: Int,
+  release_readings: Int,
+  lowest_reading: Int,
+) -> Winch {
+  require lowest_reading <= tension_cap <= gust_tension
+  require ramp_limit >= 1 and signal_timeout >= 1 and release_readings >= 1
+  require relief_rate >= 0 and gust_rise >= 0
+
+  claim never panics
+
+  Winch.new(Settings {
+    ramp_limit,
+    tension_cap,
+    relief_rate,
+    gust_tension,
+    gust_rise,
+    signal_timeout,
+    release_readings,
+    lowest_reading,
+  })
+}
+
 // How a winch's state follows from the ticks that it has had, and the commands that it gave.
 spec fn has_seen(winch: Winch, settings: Settings, ticks: [Tick], commands: [Command]) -> Bool {
   require commands.size == ticks.size
