@@ -1,6 +1,6 @@
 // Proves that the worst things can't happen to a winch, whatever has happened to it before. These
-// claims share no definitions with proved.stet, so a mistake in one of its rules can't hide here.
-import ./kite_winch { Command, Motor, Newtons, Rate, Winch }
+// claims use none of proved.stet's definitions, so a mistake in one of its rules can't hide here.
+part of proved
 
 // A high reading is never dismissed, whether as a sensor fault or for any other reason.
 pub fn measure(edit winch: Winch, tension: Newtons, requested: Rate) -> Command uses Motor {

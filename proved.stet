@@ -3,6 +3,8 @@
 // can't import it.
 import ./kite_winch { Cause, Command, Motor, Newtons, Rate, Settings, Winch }
 
+part harms
+
 pub data Tick { reading: Newtons?, requested: Rate }
 
 // Runs a new winch, and returns its commands. The claims are about the last tick. Every tick of a
