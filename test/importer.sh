@@ -1,0 +1,61 @@
+#!/bin/sh
+# Adds the package to a new project, as a rig builder would. README.md's examples have to work
+# there, and each misuse that would get around the proofs has to be refused.
+set -eu
+
+package=$PWD
+rig=$(mktemp -d)
+trap 'rm -rf "$rig"' EXIT
+cd "$rig"
+mkdir src
+cp "$package/package.stet" .
+stet add "$package" rig/kite_winch
+
+# Prints README.md's nth example.
+example() {
+  awk -v wanted="$1" '/^```/ { inside = /stet/ && ++seen == wanted; next } inside' \
+    "$package/README.md"
+}
+
+example 1 > src/main.stet
+example 2 > src/main.tests
+stet prove
+stet test
+stet run src/main.stet > printed
+printf '%s\n' 'brake(no_signal)' 'run(100)' 'run(200)' 'run(250)' 'brake(gust)' | diff - printed
+rm src/main.tests
+
+# Adds a function to the first example, and expects an error with the given code. Naming the code
+# keeps a typo here from passing as a refusal.
+expect_refused() {
+  { example 1; printf '\n%s\n' "$2"; } > src/main.stet
+  if stet prove > report 2>&1 || ! grep -q "error: $1:" report; then
+    cat report
+    echo "This should have been refused with $1: $2"
+    exit 1
+  fi
+}
+
+# A copy would ramp from a rate that the motor no longer has.
+expect_refused unmet-trait 'pub fn misuse(winch: Winch) -> Winch { copy winch }'
+
+# So would a winch that was made up, or changed between ticks.
+expect_refused private-field 'pub fn misuse() -> Winch {
+  Winch { settings, command: :run(500), tension: 0, ticks_to_timeout: 1, readings_to_release: 0 }
+}'
+
+for field in settings command tension ticks_to_timeout readings_to_release; do
+  expect_refused private-field \
+    "pub fn misuse(edit winch: Winch, other: Winch) { winch.$field = other.$field }"
+done
+
+# The heap claims reach through `step` into the rig's own driver.
+expect_refused may-allocate 'type LoggingDrive { log: List<Command> = [] }
+
+LoggingDrive is Motor {
+  fn set(edit self, command: Command) { @log.push(command) }
+}
+
+pub fn misuse(edit winch: Winch) -> Command {
+  with Motor = LoggingDrive {} { run_tick(edit winch, 500, 0) }
+}'
