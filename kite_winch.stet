@@ -71,6 +71,17 @@ pub unique type Winch {
   claim @ticks_to_timeout <= @settings.signal_timeout
   claim @readings_to_release <= @settings.release_readings
 
+  // A run is only proved for calls of `step`. This keeps any later method in line with the motor.
+  claim every pub method {
+    @command == old @command or (last Motor.set(sent) returned _ and sent == @command)
+  }
+
+  claim every pub method {
+    if @command is :run(rate) {
+      (rate - (old @command).rate()).abs() <= old @settings.ramp_limit
+    }
+  }
+
 // A new winch has had no signal, so it starts with its brake on.
 pub fn Winch.new(settings: Settings) -> Winch {
   Winch {
