@@ -12,6 +12,10 @@ const settings = Settings {
   release_readings: 2,
 }
 
+fn recording_of(readings: [Int?]) -> Text {
+  readings.map(reading => if reading is some(tension) { "{tension}\n" } else { "-\n" }).join("")
+}
+
 test "the sample gust trips the brake as it starts, and the winch recovers" {
   motor = kite_winch.replay(settings, kite_winch.sample_gust, -300)
   expect motor.first_trip() == 11 and motor.commands[11] == :brake(:gust)
@@ -27,6 +31,36 @@ test "only the long dropout in the sample trips the brake" {
 
 test "the brake that a winch starts with isn't a trip" {
   expect kite_winch.replay(settings, each("", "- - 500 500 500"), 300).first_trip() is none
+}
+
+test "of several trips, the first is reported" {
+  motor = kite_winch.replay(settings, "500 500 1600 500 500 - - -", 300)
+  expect motor.commands[6..] == [:run(300), :brake(:no_signal)]
+  expect motor.first_trip() == 2
+}
+
+test "a replay gives the commands that the winch itself would" (
+  readings: List<Int?>,
+  requested: Int,
+) with Motor = FakeMotor {} {
+  // With no limit on the ramp, the whole request shows in the commands.
+  chosen = Settings { ..settings, ramp_limit: each(100, Int.max_value()) }
+  var winch = Winch.new(chosen)
+  commands = readings.map(reading => winch.step(reading, requested))
+  expect kite_winch.replay(chosen, recording_of(readings), requested).commands == commands
+}
+
+test "the sensor plays every tick of an hour at 50 Hz, and then stays silent" {
+  readings = List.filled_by(180_000, tick => if tick % 1000 == 999 { none } else { some(tick) })
+  with TensionSensor = FakeSensor.replaying(recording_of(readings)) {
+    for reading in readings {
+      expect not TensionSensor.is_finished() and TensionSensor.read() == reading
+    }
+
+    for _ in 0..3 {
+      expect TensionSensor.is_finished() and TensionSensor.read() is none
+    }
+  }
 }
 
 test "a rig's own loop runs against both fakes"
@@ -47,7 +81,15 @@ test "a line that might hide a tick is refused" {
   expect FakeSensor.replaying("500\n{line}\n500") fails BadRecording { line_number: 2 }
 }
 
+test "a refusal names its line, counting comments" {
+  _ = FakeSensor.replaying("# Tuesday\n500 510\n520 oops") catch problem {
+    expect "{problem}" == "line 3 of the recording should have whole newtons, or - for a dropout"
+    return
+  }
+
+  panic("the recording was accepted")
+}
+
 test "any readings can be written down and replayed" (readings: List<Int?>) {
-  lines = readings.map(reading => if reading is some(tension) { "{tension}\n" } else { "-\n" })
-  expect FakeSensor.replaying(lines.join("")).readings == readings
+  expect FakeSensor.replaying(recording_of(readings)).readings == readings
 }
