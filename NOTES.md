@@ -32,3 +32,4 @@
 - A reading exactly at the cap or a gust limit isn't above it.
 - While the brake is held, its cause is the latest one.
 - After its recording ends, the fake sensor gives no readings.
+- A recording's lines may end with LF, CR LF or a bare CR.

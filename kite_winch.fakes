@@ -44,7 +44,10 @@ BadRecording is Shown {
 // separated by spaces or lines, and # starts a comment.
 pub fn FakeSensor.replaying(recording: Str) -> FakeSensor fails BadRecording {
   var readings = List<Newtons?>()
-  for index, line in recording.lines() {
+
+  // Some serial loggers end a line with a bare carriage return, which `lines` doesn't split at.
+  text = recording.replace("\r\n", "\n").replace("\r", "\n")
+  for index, line in text.lines() {
     problem = BadRecording { line_number: index + 1 }
 
     // A logger may write a dropout as a blank line, and skipping it would hide the dropout.

@@ -76,6 +76,11 @@ test "a recording may have comments, tabs, negative readings and Windows line en
   expect sensor.readings == [5, none, -7, 9]
 }
 
+test "a bare carriage return ends a line, so a comment can't swallow the ticks after it" {
+  expect FakeSensor.replaying("# Tuesday\r5 # slack\r-\r1600\r").readings == [5, none, 1600]
+  expect FakeSensor.replaying("500\r\r500") fails BadRecording { line_number: 2 }
+}
+
 test "a line that might hide a tick is refused" {
   line = each("", "  ", "12.5", "NaN", "5,6", "99999999999999999999")
   expect FakeSensor.replaying("500\n{line}\n500") fails BadRecording { line_number: 2 }
