@@ -64,6 +64,9 @@ fn print_row(tick: Int, row: Row) {
 }
 
 fn main() {
+  // The program never ends with the motor running.
+  claim last SimulatedRig.set(_, command) returned _ and command is :brake(_)
+
   var winch = Winch.new(settings), rows = List<Row>()
   rows.reserve(tick_count)  // The loop then needs no memory between ticks either.
 
