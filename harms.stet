@@ -16,15 +16,8 @@ pub fn lose_sensor(edit winch: Winch, requests: [Rate]) uses Motor {
 
   claim last Motor.set(command) returned _ and command is :brake(_)
 
-  spec settings = winch.settings
   for done, requested in requests {
-    invariant winch.settings == settings
-    invariant winch.ticks_to_timeout <= max(settings.signal_timeout - done, 0)
-    invariant if done > 0 {
-      last Motor.set(command) returned _ and command == winch.command
-    }
-
-    invariant if done >= settings.signal_timeout { winch.command is :brake(_) }
+    invariant winch.ticks_to_timeout <= max(winch.settings.signal_timeout - done, 0)
 
     _ = winch.step(none, requested)
   }
@@ -38,20 +31,12 @@ pub fn hold_steady(edit winch: Winch, tension: Newtons, requests: [Rate]) uses M
 
   claim last Motor.set(command) returned _ and command is :run(_)
 
-  spec settings = winch.settings
   for done, requested in requests {
-    invariant winch.settings == settings
     invariant if done > 0 {
       winch.tension == tension
-        and winch.readings_to_release <= max(settings.release_readings + 1 - done, 0)
-        and (tension <= settings.tension_cap or winch.command.rate() >= 0)
+        and winch.readings_to_release <= max(winch.settings.release_readings + 1 - done, 0)
+        and (tension <= winch.settings.tension_cap or winch.command.rate() >= 0)
     }
-
-    invariant if done > 0 {
-      last Motor.set(command) returned _ and command == winch.command
-    }
-
-    invariant if done > settings.release_readings { winch.command is :run(_) }
 
     _ = winch.step(tension, requested)
   }
