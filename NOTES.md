@@ -10,6 +10,9 @@
   above the valid reading before it. Nothing is filtered, so a noise spike brakes too.
 - **Should the winch pay out unasked to cap the tension?** Here it does, at a rate that the rig
   chooses. The package doesn't know how much line is left, so that rate may be 0.
+- **May a rig change its settings while it runs?** The spec doesn't say, and here it takes a new
+  winch, which assumes that the motor is at rest. With `release_readings: 1` its first command can be
+  to run, so a rig has to brake the motor itself first.
 
 ## Rules that must always hold
 1. The winch never jerks the line: its rate changes by at most the ramp limit per tick, unless it
@@ -18,8 +21,12 @@
 3. A gust puts the brake on, in the tick that measures it.
 4. The winch never runs blind for long: the brake is on within a fixed number of ticks of the last
    valid reading.
-5. The brake stays on until the line has been calm, and otherwise the winch does as I ask.
+5. The brake stays on until the line has been calm and no longer, and otherwise the winch does as I
+   ask.
 6. Braking never waits for memory: a tick doesn't allocate or free any, and doesn't crash.
+7. The reported cause of a brake is what really happened.
+8. Nothing gets around these rules: settings can't be out of range, and a rig can't copy a winch or
+   change its state between ticks.
 
 ## Other rules
 - Through a dropout that's shorter than the timeout, the last valid reading stands, and the winch
@@ -30,6 +37,5 @@
 - A rise across a dropout counts in full, as if it had come in one tick. A first reading is no rise.
 - No reading is too high to be valid, so a sensor that's off its scale counts as a gust.
 - A reading exactly at the cap or a gust limit isn't above it.
-- While the brake is held, its cause is the latest one.
 - After its recording ends, the fake sensor gives no readings.
 - A recording's lines may end with LF, CR LF or a bare CR.

@@ -93,21 +93,55 @@ test "my tick rides out two missing readings, and brakes on the third"
 
 ## What's proved
 
-For all settings and readings, and a run of any length ([proved.stet](proved.stet)):
+For all settings, readings and requests, and a run of any length, these hold of the commands that the
+motor gets ([proved.stet](proved.stet)):
 
 - The commanded rate changes by at most the ramp limit per tick, unless the command is to brake.
 - The winch is never told to reel in while the latest valid reading is above the cap.
 - The brake is commanded on the tick that measures a gust, and `signal_timeout` ticks after the last
-  valid reading. It stays on until there have been `release_readings` calm readings.
-- Only a gust, a lost signal or an overload stops a running winch, and after those calm readings only
-  an overload can keep it braked.
+  valid reading. Only those and an overload stop a running winch.
+- Whatever its cause, the brake stays on until there have been `release_readings` calm readings since
+  anything last called for it, and it releases on that very reading.
+- The reported cause is the latest thing that called for the brake. If two do on one tick, a gust is
+  reported over an overload. A new winch reports `no_signal` until something else does.
 - A running winch gets as near to the request as the ramp allows. Above the cap it aims for the relief
   rate, if that's higher.
 
-Each `step` gives the motor exactly one command, which is the one that it returns. The package's own
-code in a step never allocates or frees memory, never panics and always ends. That doesn't cover your
-driver, or how fast the real brake bites.
+Whatever has happened before, and without relying on those rules ([harms.stet](harms.stet)):
 
-How long an overload holds the brake, and which cause is reported, are only tested, by examples and
-against a plain model. The fakes are only tested too. Settings are checked when they're built, and
-ones that are out of range, such as a cap above `gust_tension`, panic there.
+- A reading above the cap or `gust_tension` is never dismissed as a sensor fault.
+- No request keeps the winch running once its sensor has been silent for `signal_timeout` ticks.
+- The brake never sticks. The winch is running after `release_readings` + 1 ticks of one steady, valid
+  reading that isn't above `gust_tension`.
+
+Each `step` gives the motor exactly one command, which is the one that it returns, and
+`Command.rate` gives that command's rate, or 0 for the brake. The package's own code in a step never
+allocates or frees memory, never panics and always ends. All settings that are in range are accepted,
+and no others can exist. The demo's last command is to brake.
+
+### Where the proofs stop
+
+- They end at `Motor.set`. They don't cover your driver, your tick rate, whether the sensor tells the
+  truth, or how fast the real brake bites.
+- They take the motor to be at rest when a winch is made, and that winch to be all that commands it.
+  So brake the motor before you replace a winch, as you would to change its settings.
+- The compiler checks heap use for each program, along with its driver. Here that's the demo and the
+  example above. Your program is only checked if it has that example's two claims, and a JavaScript
+  build never is.
+
+### Checked at run time
+
+Settings are checked whenever they're built or changed, and ones that are out of range panic there. A
+constant that's out of range doesn't compile. `ramp_limit`, `signal_timeout` and `release_readings`
+are at least 1, `relief_rate` and `gust_rise` are at least 0, and
+`lowest_reading <= tension_cap <= gust_tension`.
+
+### Only tested
+
+- The fakes, and reading a recording.
+- That the compiler refuses a program that copies a `Winch`, builds one without `Winch.new` or sets
+  its fields, and one whose driver allocates under those two claims.
+- This page's examples, and the demo's output and timing.
+
+[test/importer.sh](test/importer.sh) tries the refusals and the examples in a new project, so run the
+tests with `stet test --scripts`.
