@@ -144,3 +144,10 @@ test "a dropout doesn't lift the cap" {
   var winch = running_at(0)
   expect winch.feed([1000, none, -1], -300) == [:run(100), :run(150), :run(150)]
 }
+
+test "a winch that replaces a running one brakes before it runs" {
+  quick = Settings { ..usual, release_readings: 1 }
+  var winch = running_at(-800, quick)
+  winch = Winch.new(quick)
+  expect winch.feed([1400, 1400], -800) == [:brake(:no_signal), :run(100)]
+}
