@@ -10,6 +10,14 @@ pub fn measure(edit winch: Winch, tension: Newtons, requested: Rate) -> Command 
   winch.step(tension, requested)
 }
 
+// A new winch can't jerk the line or run into a gust, whatever the motor was doing before it.
+pub fn take_over(settings: Settings, reading: Newtons?, requested: Rate) uses Motor {
+  claim Motor.set.calls.size == 1 and last Motor.set(command) returned _ and command is :brake(_)
+
+  var winch = Winch.new(settings)
+  _ = winch.step(reading, requested)
+}
+
 // No request keeps the winch running once its sensor has died.
 pub fn lose_sensor(edit winch: Winch, requests: [Rate]) uses Motor {
   require requests.size >= winch.settings.signal_timeout
