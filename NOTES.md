@@ -11,8 +11,7 @@
 - **Should the winch pay out unasked to cap the tension?** Here it does, at a rate that the rig
   chooses. The package doesn't know how much line is left, so that rate may be 0.
 - **May a rig change its settings while it runs?** The spec doesn't say, and here it takes a new
-  winch, which assumes that the motor is at rest. With `release_readings: 1` its first command can be
-  to run, so a rig has to brake the motor itself first.
+  winch, which brakes the motor and then ramps from rest.
 
 ## Rules that must always hold
 1. The winch never jerks the line: its rate changes by at most the ramp limit per tick, unless it

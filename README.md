@@ -59,8 +59,9 @@ That prints `brake(no_signal)`, `run(100)`, `run(200)`, `run(250)` and `brake(gu
 - Pass `none` on a tick with no new reading. An old one that's repeated looks like a live sensor.
 - The brake has three causes: `gust`, `no_signal` and `overload`. An overload is tension above the
   cap while the winch is reeling in too fast to stop within the ramp limit.
-- A new winch starts braked. **The brake releases by itself** after `release_readings` calm readings,
-  which are valid ones that aren't gusts. The rate then ramps from 0.
+- A new winch's first command is to brake, so to change the settings, just replace the winch.
+- **The brake releases by itself** after `release_readings` calm readings, which are valid ones that
+  aren't gusts. The rate then ramps from 0.
 - The package acts only when it's called, and doesn't know the line's length or the motor's top
   speed. Your rig needs its own end stops, and a watchdog that brakes if the commands stop.
 - `Motor.set` can't wait. The compiler also counts any call to the host or to C as heap use, so a
@@ -101,7 +102,8 @@ motor gets ([proved.stet](proved.stet)):
 - The brake is commanded on the tick that measures a gust, and `signal_timeout` ticks after the last
   valid reading. Only those and an overload stop a running winch.
 - Whatever its cause, the brake stays on until there have been `release_readings` calm readings since
-  anything last called for it, and it releases on that very reading.
+  anything last called for it. It releases on that very reading, or a tick later if that came on the
+  winch's first tick.
 - The reported cause is the latest thing that called for the brake. If two do on one tick, a gust is
   reported over an overload. A new winch reports `no_signal` until something else does.
 - A running winch gets as near to the request as the ramp allows. Above the cap it aims for the relief
@@ -110,6 +112,7 @@ motor gets ([proved.stet](proved.stet)):
 Whatever has happened before, and without relying on those rules ([harms.stet](harms.stet)):
 
 - A reading above the cap or `gust_tension` is never dismissed as a sensor fault.
+- A new winch's first command is to brake.
 - No request keeps the winch running once its sensor has been silent for `signal_timeout` ticks.
 - The brake never sticks. The winch is running after `release_readings` + 1 ticks of one steady, valid
   reading that isn't above `gust_tension`.
@@ -123,8 +126,7 @@ and no others can exist. The demo's last command is to brake.
 
 - They end at `Motor.set`. They don't cover your driver, your tick rate, whether the sensor tells the
   truth, or how fast the real brake bites.
-- They take the motor to be at rest when a winch is made, and that winch to be all that commands it.
-  So brake the motor before you replace a winch, as you would to change its settings.
+- They take the winch to be all that commands the motor.
 - The compiler checks heap use for each program, along with its driver. Here that's the demo and the
   example above. Your program is only checked if it has that example's two claims, and a JavaScript
   build never is.

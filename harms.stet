@@ -41,7 +41,8 @@ pub fn hold_steady(edit winch: Winch, tension: Newtons, requests: [Rate]) uses M
 
   for done, requested in requests {
     invariant if done > 0 {
-      winch.tension == tension
+      winch.has_started
+        and winch.tension == tension
         and winch.readings_to_release <= max(winch.settings.release_readings + 1 - done, 0)
         and (tension <= winch.settings.tension_cap or winch.command.rate() >= 0)
     }

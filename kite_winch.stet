@@ -66,8 +66,10 @@ pub unique type Winch {
   pub readonly ticks_to_timeout: Int where it >= 0,
   // How many more calm readings it takes to release the brake.
   pub readonly readings_to_release: Int where it >= 0,
+  // Whether the motor has had a command from this winch.
+  pub readonly has_started: Bool,
 }
-  claim if @readings_to_release > 0 { @command is :brake(_) }
+  claim if @readings_to_release > 0 or not @has_started { @command is :brake(_) }
   claim @ticks_to_timeout <= @settings.signal_timeout
   claim @readings_to_release <= @settings.release_readings
 
@@ -82,7 +84,8 @@ pub unique type Winch {
     }
   }
 
-// A new winch has had no signal, so it starts with its brake on.
+// A new winch has had no signal, so it starts with its brake on. Its first command is always to
+// brake, since it may be taking over a motor that's running.
 pub fn Winch.new(settings: Settings) -> Winch {
   Winch {
     settings,
@@ -90,6 +93,7 @@ pub fn Winch.new(settings: Settings) -> Winch {
     tension: none,
     ticks_to_timeout: 0,
     readings_to_release: settings.release_readings,
+    has_started: false,
   }
 }
 
@@ -106,6 +110,7 @@ pub fn Winch.step(edit self, reading: Newtons?, requested: Rate) -> Command uses
 
   @advance(reading, requested)
   Motor.set(@command)
+  @has_started = true
   @command
 }
 
@@ -125,7 +130,7 @@ fn Winch.advance(edit self, reading: Newtons?, requested: Rate) {
     @brake(:gust)
   } else if @ticks_to_timeout == 0 {
     @brake(:no_signal)
-  } else if @readings_to_release == 0 {
+  } else if @readings_to_release == 0 and @has_started {
     if @next_rate(requested) is some(rate) { @command = :run(rate) } else { @brake(:overload) }
   }
 }

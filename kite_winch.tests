@@ -151,3 +151,9 @@ test "a winch that replaces a running one brakes before it runs" {
   winch = Winch.new(quick)
   expect winch.feed([1400, 1400], -800) == [:brake(:no_signal), :run(100)]
 }
+
+test "the first tick's brake doesn't cost an extra reading" {
+  var winch = Winch.new(Settings { ..usual, release_readings: 1 })
+  readings: List<Newtons?> = each([none, 500], [500, none])
+  expect winch.feed(readings, 300) == [:brake(:no_signal), :run(100)]
+}

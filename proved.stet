@@ -38,13 +38,14 @@ pub fn run(settings: Settings, ticks: [Tick]) -> List<Command> uses Motor {
     is_braked == (is_over_cap and rate_before < -settings.ramp_limit)
   }
 
-  // Once the line has been calm, the brake can only be on for an overload.
-  claim if calm_readings(settings, ticks) >= settings.release_readings {
+  // Once the line has been calm, the brake can only be on for an overload, or on the first tick.
+  claim if ticks.size > 1 and calm_readings(settings, ticks) >= settings.release_readings {
     command is :run(_) | :brake(:overload)
   }
 
-  // Whatever its cause, a hold lasts for exactly the set number of readings.
-  claim is_braked == (readings_since_trip(settings, ticks, result) < settings.release_readings)
+  // The first tick brakes. After it, a hold of any cause lasts exactly the set number of readings.
+  claim is_braked
+    == (ticks.size == 1 or readings_since_trip(settings, ticks, result) < settings.release_readings)
 
   // The cause that's reported is the latest thing that called for the brake.
   claim if command is :brake(cause) { cause == latest_trip(settings, ticks, result) }
@@ -117,6 +118,7 @@ spec fn has_seen(winch: Winch, settings: Settings, ticks: [Tick], commands: [Com
   require commands.size == ticks.size
 
   readings_owed = settings.release_readings - readings_since_trip(settings, ticks, commands)
+  is_held = readings_owed > 0 or ticks.size <= 1
   cause = latest_trip(settings, ticks, commands)
 
   winch.settings == settings
@@ -124,10 +126,11 @@ spec fn has_seen(winch: Winch, settings: Settings, ticks: [Tick], commands: [Com
     and winch.tension == latest_tension(settings, ticks)
     and winch.ticks_to_timeout == max(settings.signal_timeout - silent_ticks(settings, ticks), 0)
     and winch.readings_to_release == max(readings_owed, 0)
-    and if readings_owed > 0 { winch.command == :brake(cause) } else { winch.command is :run(_) }
+    and winch.has_started == (ticks.size > 0)
+    and if is_held { winch.command == :brake(cause) } else { winch.command is :run(_) }
 }
 
-// The motor is taken to be braked before a run starts.
+// Nothing depends on the motor's rate before a run, since the first tick brakes.
 spec fn latest_command(commands: [Command]) -> Command { commands.last() else :brake(:no_signal) }
 
 // This isn't Command.rate, since the code uses that, and a slip there would change both sides.

@@ -41,10 +41,17 @@ expect_refused unmet-trait 'pub fn misuse(winch: Winch) -> Winch { copy winch }'
 
 # So would a winch that was made up, or changed between ticks.
 expect_refused private-field 'pub fn misuse() -> Winch {
-  Winch { settings, command: :run(500), tension: 0, ticks_to_timeout: 1, readings_to_release: 0 }
+  Winch {
+    settings,
+    command: :run(500),
+    tension: 0,
+    ticks_to_timeout: 1,
+    readings_to_release: 0,
+    has_started: true,
+  }
 }'
 
-for field in settings command tension ticks_to_timeout readings_to_release; do
+for field in settings command tension ticks_to_timeout readings_to_release has_started; do
   expect_refused private-field \
     "pub fn misuse(edit winch: Winch, other: Winch) { winch.$field = other.$field }"
 done

@@ -45,7 +45,7 @@ fn Model.step(edit self, reading: Int?, requested: Int) -> Command {
   }
 
   trip = @trips.last() else Trip { tick: -1, cause: :no_signal }
-  if @valid_readings_from(trip.tick + 1).size < @settings.release_readings {
+  if tick == 0 or @valid_readings_from(trip.tick + 1).size < @settings.release_readings {
     @rate = 0
     return :brake(trip.cause)
   }
