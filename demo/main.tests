@@ -1,3 +1,4 @@
+import sockets
 import system { FakeLog, FakeStdout }
 
 test "the demo brakes for each cause, and keeps to its tick rate" {
@@ -13,4 +14,12 @@ test "the demo brakes for each cause, and keeps to its tick rate" {
   expect lines[16] == "16  1090 N  brake (overload)"
   expect lines[32] == "32       -  brake (no_signal)"
   expect lines[39] == "39   650 N  -300 mm/s"
+}
+
+test "Ctrl-C brakes the motor before the demo ends" with Signals = sockets.FakeSignals.new() {
+  Signals.after(90ms, :int)
+  with Console = FakeStdout.new(), Log = FakeLog.new() { main() }
+  expect Motor.set.calls.size == 6
+  expect Motor.set.calls[4].args.command == :run(-300)
+  expect Motor.set.calls[5].args.command is :brake(_)
 }
