@@ -1,5 +1,6 @@
 import sockets
 import system { FakeLog, FakeStdout }
+import unix
 
 test "the demo brakes for each cause, and keeps to its tick rate" {
   var stdout = FakeStdout.new()
@@ -22,4 +23,18 @@ test "Ctrl-C brakes the motor before the demo ends" with Signals = sockets.FakeS
   expect Motor.set.calls.size == 6
   expect Motor.set.calls[4].args.command == :run(-300)
   expect Motor.set.calls[5].args.command is :brake(_)
+}
+
+type DuringRun = Int where 0 <= it < 800
+
+test "any request to stop brakes at once, and then ends the demo by its signal" (ms: DuringRun)
+    with Signals = sockets.FakeSignals.new() {
+  signal: unix.SignalKind = each(:int, :term, :hup, :quit, :xcpu)
+  Signals.after(Duration.from_ms(ms), signal)
+  started = Clock.monotonic()
+  with Console = FakeStdout.new(), Log = FakeLog.new() { main() }
+
+  expect Clock.monotonic() - started == Duration.from_ms(ms)
+  expect Motor.set.calls.last()?.args.command is some(:brake(_))
+  expect Signals.exit_signal == signal
 }
