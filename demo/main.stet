@@ -1,6 +1,7 @@
 // A rig's program. It reels in through a gust, a strong wind and a sensor dropout. To start a rig
 // of your own, replace SimulatedRig with providers that talk to your hardware.
 import kite_winch { Command, Motor, Newtons, Rate, Settings, TensionSensor, Winch }
+import sockets
 
 const tick_period = 20ms
 const tick_count = 40
@@ -63,8 +64,9 @@ fn print_row(tick: Int, row: Row) {
   Console.print("{tick.zero_pad(2)} {reading.pad_start(7)}  {action}")
 }
 
-fn main() {
-  // The program never ends with the motor running.
+// Runs the winch until its ticks are done or it's canceled, and returns what happened on each.
+fn run_winch() -> List<Row> {
+  // It never returns with the motor running.
   claim last SimulatedRig.set(_, command) returned _ and command is :brake(_)
 
   var winch = Winch.new(settings), rows = List<Row>()
@@ -83,6 +85,17 @@ fn main() {
     Motor.set(:brake(:no_signal))
   }
 
+  rows
+}
+
+fn main() {
+  // The program never returns with the motor running.
+  claim last SimulatedRig.set(_, command) returned _ and command is :brake(_)
+
+  // Left alone, these signals would end the program before it could brake.
+  (rows, received) = sockets.until_signal([:int, :term, :hup, :quit, :xcpu], 5s, run_winch)
+
   // Printing allocates and may block, so it waits until the brake is on.
   for tick, row in rows { print_row(tick, row) }
+  if received is some(signal) { Signals.exit_with_signal(signal) }
 }

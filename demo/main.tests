@@ -1,6 +1,9 @@
+import sim
 import sockets
 import system { FakeLog, FakeStdout }
 import unix
+
+with Signals = sockets.FakeSignals.new()
 
 test "the demo brakes for each cause, and keeps to its tick rate" {
   var stdout = FakeStdout.new()
@@ -17,7 +20,7 @@ test "the demo brakes for each cause, and keeps to its tick rate" {
   expect lines[39] == "39   650 N  -300 mm/s"
 }
 
-test "Ctrl-C brakes the motor before the demo ends" with Signals = sockets.FakeSignals.new() {
+test "Ctrl-C brakes the motor before the demo ends" {
   Signals.after(90ms, :int)
   with Console = FakeStdout.new(), Log = FakeLog.new() { main() }
   expect Motor.set.calls.size == 6
@@ -27,8 +30,8 @@ test "Ctrl-C brakes the motor before the demo ends" with Signals = sockets.FakeS
 
 type DuringRun = Int where 0 <= it < 800
 
-test "any request to stop brakes at once, and then ends the demo by its signal" (ms: DuringRun)
-    with Signals = sockets.FakeSignals.new() {
+test "any request to stop brakes at once, and then ends the demo by its signal" (ms: DuringRun) {
+  sim.set_max_delay(0ms)
   signal: unix.SignalKind = each(:int, :term, :hup, :quit, :xcpu)
   Signals.after(Duration.from_ms(ms), signal)
   started = Clock.monotonic()
