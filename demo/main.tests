@@ -41,3 +41,25 @@ test "any request to stop brakes at once, and then ends the demo by its signal" 
   expect Motor.set.calls.last()?.args.command is some(:brake(_))
   expect Signals.exit_signal == signal
 }
+
+// A busy computer, which wakes the loop late by each of these in turn, and after that on time.
+type LateTimer { delays: List<Duration>, tick_times: List<MonotonicTime> = [] }
+
+LateTimer is Timer {
+  fn sleep(edit self, time: Duration) -> Timer.sleep {
+    // The loop sleeps straight after each tick.
+    delay = @delays.get(@tick_times.size) else 0s
+    @tick_times.push(Clock.monotonic())
+    Timer.sleep(time + delay)
+  }
+
+  fn block_core(self, time: Duration) { Timer.block_core(time) }
+}
+
+test "the ticks that a stall missed aren't run all at once"
+    with Timer = LateTimer { delays: [500ms] } {
+  with Console = FakeStdout.new(), Log = FakeLog.new() { main() }
+
+  // These three ticks take the motor from rest to 300 mm/s.
+  expect Timer.tick_times[3] - Timer.tick_times[1] >= 30ms
+}
