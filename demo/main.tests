@@ -63,3 +63,30 @@ test "the ticks that a stall missed aren't run all at once"
   // These three ticks take the motor from rest to 300 mm/s.
   expect Timer.tick_times[3] - Timer.tick_times[1] >= 30ms
 }
+
+type Stall = Int where 0 <= it <= 100
+type Jitter = Int where 0 <= it <= 10
+
+test "however late the loop wakes, no ticks gain over half a period" (stalls: List<Stall>)
+    with Timer = LateTimer { delays: stalls.map(ms => Duration.from_ms(ms)) } {
+  with Console = FakeStdout.new(), Log = FakeLog.new() { main() }
+
+  times = Timer.tick_times
+  expect times.size == 40
+  for later in 1..times.size {
+    for earlier in 0..later {
+      expect times[later] - times[earlier] >= 20ms * (later - earlier) - 10ms
+    }
+  }
+}
+
+test "waking a little late doesn't make the rate drift" (jitters: List<Jitter>)
+    with Timer = LateTimer { delays: jitters.map(ms => Duration.from_ms(ms)) } {
+  sim.set_max_delay(0ms)
+  with Console = FakeStdout.new(), Log = FakeLog.new() { main() }
+
+  times = Timer.tick_times
+  for tick in 1..40 {
+    expect times[tick] - times[0] == 20ms * tick + (Timer.delays.get(tick - 1) else 0s)
+  }
+}
