@@ -73,12 +73,15 @@ fn run_winch() -> List<Row> {
   rows.reserve(tick_count)  // The loop then needs no memory between ticks either.
 
   with Motor, TensionSensor = SimulatedRig {} {
-    // Each deadline follows from the last one, so that the rate doesn't drift.
     var deadline = Clock.monotonic()
     for _ in 0..tick_count {
       rows.push(run_tick(edit winch, -300))
-      deadline += tick_period
-      :woke = Timer.sleep(max(deadline - Clock.monotonic(), 0s)) else break
+
+      // Each deadline follows from the last one, so that the rate doesn't drift. But ticks that a
+      // stall missed are dropped, since running them all at once would rush the ramp and the hold.
+      now = Clock.monotonic()
+      deadline = max(deadline + tick_period, now + tick_period / 2)
+      :woke = Timer.sleep(deadline - now) else break
     }
 
     // The winch only acts when it's called, so don't leave the motor running.
