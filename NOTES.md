@@ -1,6 +1,11 @@
 # Notes
 
 ## Open questions
+- **Should a rig be able to tell the winch to stop?** The spec has no such input. If a watchdog or an
+  end stop brakes the motor, the next tick goes from rest straight back to the old rate, unless the
+  rig replaces the winch. Such a stop has no cause of its own either, so the demo's last brake says
+  `no_signal`. A stop method and a fourth cause would mend both, but rigs that match on the cause
+  would have to add it.
 - **Can the brake slip?** The spec brakes on a gust, and a locked drum can't relieve the line. The
   package follows the spec, so a rig needs a brake that slips below the line's breaking load.
 - **Should a person have to release the brake?** The spec gives the operator no input but a rate, so

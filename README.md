@@ -64,6 +64,9 @@ That prints `brake(no_signal)`, `run(100)`, `run(200)`, `run(250)` and `brake(gu
   aren't gusts. The rate then ramps from 0.
 - The package acts only when it's called, and doesn't know the line's length or the motor's top
   speed. Your rig needs its own end stops, and a watchdog that brakes if the commands stop.
+- **If anything else stops the motor, replace the winch** before the next tick, with
+  `winch = Winch.new(winch.settings)`. The old one can't tell that the motor has stopped, and would go
+  straight back to its last rate.
 - `Motor.set` can't wait. The compiler also counts any call to the host or to C as heap use, so a
   driver that makes one can't be under those two claims. It can store the command as `Drive` does,
   for your loop to send straight after the tick.

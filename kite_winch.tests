@@ -157,3 +157,11 @@ test "the first tick's brake doesn't cost an extra reading" {
   readings: List<Newtons?> = each([none, 500], [500, none])
   expect winch.feed(readings, 300) == [:brake(:no_signal), :run(100)]
 }
+
+test "after a rig has braked the motor itself, a new winch ramps from rest" {
+  var winch = running_at(-800)
+  Motor.set(:brake(:no_signal))
+  winch = Winch.new(winch.settings)
+  _ = winch.feed([500, 500, 500], -800)
+  expect Motor.rates() == [0, 0, -100, -200]
+}
