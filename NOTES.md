@@ -17,6 +17,9 @@
   chooses. The package doesn't know how much line is left, so that rate may be 0.
 - **May a rig change its settings while it runs?** The spec doesn't say, and here it takes a new
   winch, which brakes the motor and then ramps from rest.
+- **What do real recordings look like?** The spec gives no format. Here every word is a tick, so a
+  column of times is played as tension, and a spreadsheet's `#N/A` is a comment, which hides that
+  dropout. Refusing those would also refuse several ticks on a line, and a comment like `#gust`.
 
 ## Rules that must always hold
 1. The winch never jerks the line: its rate changes by at most the ramp limit per tick, unless it
@@ -43,3 +46,4 @@
 - A reading exactly at the cap or a gust limit isn't above it.
 - After its recording ends, the fake sensor gives no readings.
 - A recording's lines may end with LF, CR LF or a bare CR.
+- The demo makes up for a late tick by at most half a period.

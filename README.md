@@ -74,7 +74,8 @@ That prints `brake(no_signal)`, `run(100)`, `run(200)`, `run(250)` and `brake(gu
 ## Testing a rig
 
 Your tests can import fakes from the package. A recording has a word for each tick, which is whole
-newtons or `-` for a dropout. `#` starts a comment, and a blank line is refused.
+newtons or `-` for a dropout. `#` starts a comment, and a blank line is refused. So remove any column
+of times from a log, and change a spreadsheet's `#N/A` to `-`, or it's skipped as a comment.
 
 ```stet
 import rig/kite_winch { FakeMotor, FakeSensor, TensionSensor }
@@ -123,13 +124,17 @@ Whatever has happened before, and without relying on those rules ([harms.stet](h
 Each `step` gives the motor exactly one command, which is the one that it returns, and
 `Command.rate` gives that command's rate, or 0 for the brake. The package's own code in a step never
 allocates or frees memory, never panics and always ends. All settings that are in range are accepted,
-and no others can exist. The demo's last command is to brake.
+and no others can exist. When the demo returns, its last command was to brake.
 
 ### Where the proofs stop
 
 - They end at `Motor.set`. They don't cover your driver, your tick rate, whether the sensor tells the
   truth, or how fast the real brake bites.
+- They count ticks, and not time. A loop that runs late ticks back to back rushes the ramp and the
+  hold, so drop the missed ones, as the demo does.
 - They take the winch to be all that commands the motor.
+- They don't cover a program that's killed, or that panics outside the package, which leaves the motor
+  running until your watchdog acts.
 - The compiler checks heap use for each program, along with its driver. Here that's the demo and the
   example above. Your program is only checked if it has that example's two claims, and a JavaScript
   build never is.
@@ -147,6 +152,7 @@ are at least 1, `relief_rate` and `gust_rise` are at least 0, and
 - That the compiler refuses a program that copies a `Winch`, builds one without `Winch.new` or sets
   its fields, and one whose driver allocates under those two claims.
 - This page's examples, and the demo's output and timing.
+- That the demo brakes at Ctrl-C, or at another signal that asks it to stop.
 
 [test/importer.sh](test/importer.sh) tries the refusals and the examples in a new project, so run the
 tests with `stet test --scripts`.

@@ -70,7 +70,7 @@ fn run_winch() -> List<Row> {
   claim last SimulatedRig.set(_, command) returned _ and command is :brake(_)
 
   var winch = Winch.new(settings), rows = List<Row>()
-  rows.reserve(tick_count)  // The loop then needs no memory between ticks either.
+  rows.reserve(tick_count)  // Keeping a row then needs no memory either.
 
   with Motor, TensionSensor = SimulatedRig {} {
     var deadline = Clock.monotonic()
