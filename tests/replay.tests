@@ -86,6 +86,19 @@ test "a line that might hide a tick is refused" {
   expect FakeSensor.replaying("500\n{line}\n500") fails BadRecording { line_number: 2 }
 }
 
+test "a spreadsheet's error value is refused, and isn't skipped as a comment" {
+  log = "500\n500\n#N/A\n#N/A\n#N/A\n500"
+  expect FakeSensor.replaying(log) fails BadRecording { line_number: 3 }
+
+  line = each("500 500 #N/A 1800 1900", "#DIV/0!", "####", "500 #gust")
+  expect FakeSensor.replaying(line) fails BadRecording { line_number: 1 }
+}
+
+test "a # starts a comment before a space or the end of its line, and the comment may hold more" {
+  sensor = FakeSensor.replaying("# flight 3\n500 510# steady #1\n#\n- 520 # see #N/A")
+  expect sensor.readings == [500, 510, none, 520]
+}
+
 test "a refusal names its line, counting comments" {
   _ = FakeSensor.replaying("# Tuesday\n500 510\n520 oops") catch problem {
     expect "{problem}" == "line 3 of the recording should have whole newtons, or - for a dropout"
