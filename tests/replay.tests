@@ -111,3 +111,37 @@ test "a refusal names its line, counting comments" {
 test "any readings can be written down and replayed" (readings: List<Int?>) {
   expect FakeSensor.replaying(recording_of(readings)).readings == readings
 }
+
+// A spreadsheet's errors vary with its language and version, so any character may follow the #.
+type ErrorStart = Char where it is not ' ' | '\t' | '\n' | '\r'
+type OneLine = Text where not it.has('\n') and not it.has('\r')
+type Cell = reading(Int?) | error(ErrorStart, OneLine)
+type Comment = bare | after_space(OneLine) | after_tab(OneLine)
+data Row { cells: List<Cell>, comment: Comment? } where not cells.is_empty() or comment is not none
+
+fn Row.text(self, gap: Str) -> Text {
+  words: List<Text> = @cells.map(cell => match cell {
+    :reading(some(tension)) => "{tension}"
+    :reading(none) => "-"
+    :error(first, rest) => "#{first}{rest}"
+  })
+
+  words.join(gap) + match @comment {
+    none => ""
+    some(:bare) => "#"
+    some(:after_space(remark)) => "{gap}# {remark}"
+    some(:after_tab(remark)) => "{gap}#\t{remark}"
+  }
+}
+
+test "a log plays a tick for every cell, or is refused at its first error value" (rows: List<Row>) {
+  gap = each(" ", "\t")
+  ending = each("\n", "\r\n", "\r")
+  log = rows.map(row => row.text(gap)).join(ending)
+  if rows.find_where(row => row.cells.any(cell => cell is :error(_, _))) is some(index) {
+    expect FakeSensor.replaying(log) fails BadRecording { line_number } and line_number == index + 1
+  } else {
+    played = FakeSensor.replaying(log).readings
+    expect played.map(reading => Cell.reading(reading)) == rows.flat_map(row => row.cells)
+  }
+}
