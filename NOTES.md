@@ -1,7 +1,9 @@
 # Notes
 
 ## Open questions
-None.
+- **Should a line that's just `#` be refused?** It's a comment, as the owner asked. But a spreadsheet
+  fills a column that's too narrow with `#`, and at a width of one, that tick can't be told from a
+  comment. `##` and anything wider are refused.
 
 ## Rules that must always hold
 1. The winch never jerks the line: its rate changes by at most the ramp limit per tick, unless it

@@ -74,8 +74,9 @@ That prints `brake(no_signal)`, `run(100)`, `run(200)`, `run(250)` and `brake(gu
 ## Testing a rig
 
 Your tests can import fakes from the package. A recording has a word for each tick, which is whole
-newtons or `-` for a dropout. `#` starts a comment, and a blank line is refused. So remove any column
-of times from a log, and change a spreadsheet's `#N/A` to `-`, or it's skipped as a comment.
+newtons or `-` for a dropout. A `#` starts a comment if a space, a tab or the end of the line follows
+it. Any other `#` is refused, so change a spreadsheet's `#N/A` to `-`. A blank line is refused too.
+Remove any column of times from a log, or it's played as tension.
 
 ```stet
 import rig/kite_winch { FakeMotor, FakeSensor, TensionSensor }

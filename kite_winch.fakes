@@ -36,12 +36,13 @@ pub data BadRecording { line_number: Int }
 
 BadRecording is Shown {
   fn text(self) -> Text {
-    "line {@line_number} of the recording should have whole newtons, or - for a dropout"
+    "line {@line_number} of the recording should have whole newtons, or - for a dropout. "
+      + "Write - for an error value like #N/A, and put a space after the # of a comment"
   }
 }
 
 // Reads a recording, which has a word for each tick: whole newtons, or - for a dropout. Words are
-// separated by spaces or lines, and # starts a comment.
+// separated by spaces or lines, and a # starts a comment before a space, a tab or a line's end.
 pub fn FakeSensor.replaying(recording: Str) -> FakeSensor fails BadRecording {
   var readings = List<Newtons?>()
 
@@ -52,7 +53,10 @@ pub fn FakeSensor.replaying(recording: Str) -> FakeSensor fails BadRecording {
 
     // A logger may write a dropout as a blank line, and skipping it would hide the dropout.
     if line.is_blank() { fail problem }
-    (words, _) = line.cut('#')
+    (words, comment) = line.cut('#')
+
+    // A spreadsheet's error value, such as #N/A, stands for a tick and mustn't pass for a comment.
+    if comment?.get(0) is some(next) and next is not ' ' | '\t' { fail problem }
     for word in words.words() {
       readings.push(if word == "-" { none } else { some(word.to_int() else fail problem) })
     }

@@ -99,9 +99,12 @@ test "a # starts a comment before a space or the end of its line, and the commen
   expect sensor.readings == [500, 510, none, 520]
 }
 
-test "a refusal names its line, counting comments" {
-  _ = FakeSensor.replaying("# Tuesday\n500 510\n520 oops") catch problem {
-    expect "{problem}" == "line 3 of the recording should have whole newtons, or - for a dropout"
+test "a refusal names its line, counting comments, and says what to write instead" {
+  word = each("oops", "#N/A", "#gust")
+  _ = FakeSensor.replaying("# Tuesday\n500 510\n520 {word}") catch problem {
+    expect "{problem}"
+      == "line 3 of the recording should have whole newtons, or - for a dropout. "
+        + "Write - for an error value like #N/A, and put a space after the # of a comment"
     return
   }
 
