@@ -1,6 +1,7 @@
 // Fakes for testing a rig without its hardware.
 
-// A motor that keeps each command that it's given.
+// A motor that keeps each command that it's given. It can't tell a call of `Winch.stop` from a
+// tick, so its methods count each stop as one.
 pub data FakeMotor { commands: List<Command> = [] }
 
 pub FakeMotor is Motor {

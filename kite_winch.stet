@@ -30,8 +30,8 @@ pub data Settings {
 } where lowest_reading <= tension_cap <= gust_tension
 
 // Why the brake is on. An overload is tension above the cap while the winch is reeling in too fast
-// to stop within the ramp limit.
-pub type Cause = gust | no_signal | overload
+// to stop within the ramp limit. The cause is `stopped` if the rig called `Winch.stop`.
+pub type Cause = gust | no_signal | overload | stopped
 
 // What the motor is to do until the next tick. It can't be told to run against its brake.
 pub type Command = run(Rate) | brake(Cause)
@@ -66,8 +66,10 @@ pub unique type Winch {
   pub readonly ticks_to_timeout: Int where it >= 0,
   // How many more calm readings it takes to release the brake.
   pub readonly readings_to_release: Int where it >= 0,
-  // Whether the motor has had a command from this winch.
+  // Whether this winch has had a tick.
   pub readonly has_started: Bool,
+  // Whether it has been stopped, and not yet resumed.
+  pub readonly is_stopped: Bool,
 }
   claim if @readings_to_release > 0 or not @has_started { @command is :brake(_) }
   claim @ticks_to_timeout <= @settings.signal_timeout
@@ -94,6 +96,7 @@ pub fn Winch.new(settings: Settings) -> Winch {
     ticks_to_timeout: 0,
     readings_to_release: settings.release_readings,
     has_started: false,
+    is_stopped: false,
   }
 }
 
@@ -114,6 +117,34 @@ pub fn Winch.step(edit self, reading: Newtons?, requested: Rate) -> Command uses
   @command
 }
 
+// Brakes the motor at once, and keeps it braked until `resume` is called. Go on calling `step`
+// meanwhile, so that the winch still knows its line.
+pub fn Winch.stop(edit self) uses Motor {
+  claim never allocates
+  claim never frees
+  claim never panics
+  claim terminates
+  claim Motor.set.calls.size == 1 and Motor.set(:brake(:stopped)) called
+  claim @is_stopped
+
+  @brake(:stopped)
+  @is_stopped = true
+  Motor.set(@command)
+}
+
+// Undoes any number of stops. The brake stays on until the line has been calm, counting from now.
+pub fn Winch.resume(edit self) uses nothing {
+  claim never allocates
+  claim never frees
+  claim never panics
+  claim terminates
+  claim not @is_stopped
+  claim if not old @is_stopped { identical(self, old self) }
+
+  // Every stopped tick starts the hold again, so all of it is still to come.
+  @is_stopped = false
+}
+
 // Takes in one tick's inputs, and decides its command.
 fn Winch.advance(edit self, reading: Newtons?, requested: Rate) {
   var has_gust = false
@@ -126,7 +157,9 @@ fn Winch.advance(edit self, reading: Newtons?, requested: Rate) {
     @ticks_to_timeout -= 1
   }
 
-  if has_gust {
+  if @is_stopped {
+    @brake(:stopped)
+  } else if has_gust {
     @brake(:gust)
   } else if @ticks_to_timeout == 0 {
     @brake(:no_signal)

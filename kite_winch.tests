@@ -165,3 +165,78 @@ test "after a rig has braked the motor itself, a new winch ramps from rest" {
   _ = winch.feed([500, 500, 500], -800)
   expect Motor.rates() == [0, 0, -100, -200]
 }
+
+test "a stop brakes at once, holds until it's resumed, and then ramps from rest" {
+  var winch = Winch.new(usual)
+  expect winch.feed(List.filled(9, some(500)), -800).last() == :run(-800)
+
+  winch.stop()
+  expect winch.is_stopped and Motor.commands[9..] == [:brake(:stopped)]
+  expect winch.feed(List.filled(100, some(500)), -800).all(command => command == :brake(:stopped))
+
+  winch.resume()
+  expect Motor.commands.size == 110
+  expect winch.feed([500, 500, 500], -800) == [:brake(:stopped), :run(-100), :run(-200)]
+}
+
+test "a stopped winch reports only the stop, but still takes in its readings" {
+  var winch = Winch.new(usual)
+  _ = winch.feed([500, 500], 250)
+  winch.stop()
+  expect winch.feed([1800, none, none, none, 700, 500], 250)
+    .all(command => command == :brake(:stopped))
+
+  winch.resume()
+  expect winch.feed([1200, 1200, 1200], 250) == [:brake(:gust), :brake(:gust), :run(100)]
+}
+
+test "each stop commands the brake, and one resume undoes them all" {
+  var winch = Winch.new(usual)
+  _ = winch.feed([500, 500], 250)
+  winch.stop()
+  winch.stop()
+  expect Motor.commands[2..] == [:brake(:stopped), :brake(:stopped)]
+
+  winch.resume()
+  expect not winch.is_stopped
+  expect winch.feed([none, none, none, 500, 500], 250)
+    == [:brake(:stopped), :brake(:stopped), :brake(:no_signal), :brake(:no_signal), :run(100)]
+}
+
+test "resuming a winch that isn't stopped doesn't change its hold" {
+  var winch = Winch.new(usual)
+  expect winch.feed([500, 500, 1800], 250) == [:brake(:no_signal), :run(100), :brake(:gust)]
+  for expected in [Command.brake(:gust), :run(100)] {
+    if each(false, true) { winch.resume() }
+    expect winch.step(500, 250) == expected
+  }
+}
+
+test "resuming a winch that isn't stopped doesn't lift the cap" {
+  var winch = Winch.new(usual)
+  expect winch.feed([1000, 1000], -300) == [:brake(:no_signal), :run(100)]
+  if each(false, true) { winch.resume() }
+  expect winch.feed([none, none], -300) == [:run(150), :run(150)]
+}
+
+test "resuming a winch that isn't stopped doesn't put off its timeout" {
+  var winch = Winch.new(usual)
+  expect winch.feed([500, 500, none, none], 250).last() == :run(250)
+  if each(false, true) { winch.resume() }
+  expect winch.step(none, 250) == :brake(:no_signal)
+}
+
+test "a stop and a resume don't spare a new winch its first tick's brake" {
+  var winch = Winch.new(Settings { ..usual, release_readings: 1 })
+  winch.stop()
+  winch.resume()
+  expect winch.feed([500, 500], 250) == [:brake(:stopped), :run(100)]
+}
+
+test "replacing a stopped winch ends its stop" {
+  var winch = running_at(-800)
+  winch.stop()
+  winch = Winch.new(winch.settings)
+  expect not winch.is_stopped
+  expect winch.feed([500, 500], -800) == [:brake(:no_signal), :run(-100)]
+}

@@ -48,10 +48,12 @@ expect_refused private-field 'pub fn misuse() -> Winch {
     ticks_to_timeout: 1,
     readings_to_release: 0,
     has_started: true,
+    is_stopped: false,
   }
 }'
 
-for field in settings command tension ticks_to_timeout readings_to_release has_started; do
+fields='settings command tension ticks_to_timeout readings_to_release has_started is_stopped'
+for field in $fields; do
   expect_refused private-field \
     "pub fn misuse(edit winch: Winch, other: Winch) { winch.$field = other.$field }"
 done

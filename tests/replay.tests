@@ -39,6 +39,13 @@ test "of several trips, the first is reported" {
   expect motor.first_trip() == 2
 }
 
+test "the fake motor counts a stop as a tick" with Motor = FakeMotor {} {
+  var winch = Winch.new(settings)
+  for _ in 0..2 { _ = winch.step(500, 300) }
+  winch.stop()
+  expect Motor.rates() == [0, 100, 0] and Motor.first_trip() == 2
+}
+
 test "a replay gives the commands that the winch itself would" (
   readings: List<Int?>,
   requested: Int,
