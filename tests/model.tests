@@ -11,7 +11,15 @@ type Request = Int where -6 <= it <= 6
 // Inputs are held for a few ticks, so that runs get up to speed and dropouts last.
 data Stretch { reading: Reading?, requested: Request, ticks: Few }
 
-data Model { settings: Settings, readings: List<Int?> = [], rate: Int = 0, trips: List<Trip> = [] }
+type Action = ticks(Stretch) | stop | resume
+
+data Model {
+  settings: Settings,
+  readings: List<Int?> = [],
+  rate: Int = 0,
+  trips: List<Trip> = [],
+  is_stopped: Bool = false,
+}
 
 // A tick on which something called for the brake.
 data Trip { tick: Int, cause: Cause }
@@ -32,6 +40,8 @@ fn Model.is_gust_now(self) -> Bool {
 fn Model.step(edit self, reading: Int?, requested: Int) -> Command {
   tick = @readings.size
   @readings.push(reading)
+  if @is_stopped { return :brake(:stopped) }
+
   is_over_cap = @valid_readings_from(0).last() is some(tension) and tension > @settings.tension_cap
   allowed = range_of(@rate - @settings.ramp_limit, @rate + @settings.ramp_limit)
     .filter(rate => rate >= 0 or not is_over_cap)
@@ -60,32 +70,68 @@ fn Model.step(edit self, reading: Int?, requested: Int) -> Command {
   :run(@rate)
 }
 
+fn Model.stop(edit self) -> Command {
+  @is_stopped = true
+  @rate = 0
+  :brake(:stopped)
+}
+
+// Calm readings only count from the resume, as if the tick before it had tripped the brake.
+fn Model.resume(edit self) {
+  if @is_stopped {
+    @trips.push(Trip { tick: @readings.size - 1, cause: :stopped })
+  }
+
+  @is_stopped = false
+}
+
 fn range_of(low: Int, high: Int) -> List<Int> { List.filled_by(high - low + 1, i => low + i) }
 
-test "the motor gets the model's commands" (
-  stretches: List<Stretch>,
-  ramp_limit: Few,
-  signal_timeout: Few,
-  release_readings: Few,
-) with Motor = FakeMotor {} {
+data Limits { ramp_limit: Few, signal_timeout: Few, release_readings: Few }
+
+fn expect_model_commands(actions: [Action], limits: Limits) {
   settings = Settings {
-    ramp_limit,
+    ramp_limit: limits.ramp_limit,
     tension_cap: 3,
     relief_rate: each(0, 2),
     gust_tension: 6,
     gust_rise: 4,
-    signal_timeout,
-    release_readings,
+    signal_timeout: limits.signal_timeout,
+    release_readings: limits.release_readings,
     lowest_reading: -1,
   }
 
   var winch = Winch.new(settings), model = Model { settings }, expected = List<Command>()
-  for stretch in stretches {
-    for _ in 0..stretch.ticks {
-      expected.push(model.step(stretch.reading, stretch.requested))
-      expect winch.step(stretch.reading, stretch.requested) == expected.last()
+  for action in actions {
+    match action {
+      :ticks(stretch) => for _ in 0..stretch.ticks {
+        expected.push(model.step(stretch.reading, stretch.requested))
+        expect winch.step(stretch.reading, stretch.requested) == expected.last()
+      }
+      :stop => {
+        expected.push(model.stop())
+        winch.stop()
+      }
+      :resume => {
+        model.resume()
+        winch.resume()
+      }
     }
-  }
 
-  expect Motor.commands == expected
+    expect winch.is_stopped == model.is_stopped and Motor.commands == expected
+  }
+}
+
+with Motor = FakeMotor {}
+
+// Runs with stops seldom get up to speed, so these have none.
+test "the motor gets the model's commands" (stretches: List<Stretch>, limits: Limits) {
+  expect_model_commands(stretches.map(stretch => Action.ticks(stretch)), limits)
+}
+
+test "it gets them in any order of stops, resumes and ticks" (
+  actions: List<Action>,
+  limits: Limits,
+) {
+  expect_model_commands(actions, limits)
 }
