@@ -36,7 +36,7 @@
 - A stopped winch still takes in its readings, so a rise or a timeout is judged across the stop.
 - After a resume the cause stays `stopped`, until the brake releases or something else calls for it.
 - A winch's first tick brakes, even if a stop has already given the motor a command.
-- The fake motor counts each stop as a tick, and a stop of a running winch as a trip.
+- The fake motor counts a stop of a running winch as a trip.
 - After its recording ends, the fake sensor gives no readings.
 - A recording's lines may end with LF, CR LF or a bare CR.
 - The demo makes up for a late tick by at most half a period.

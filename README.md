@@ -2,7 +2,7 @@
 
 A Stet package that controls a kite line winch. A rig's program calls it on every control tick with
 the latest tension reading and the requested payout rate, and it sets the motor and the brake. It
-ramps the rate, caps the tension, and brakes on a gust or a lost signal.
+ramps the rate, caps the tension, and brakes on a gust, a lost signal or a stop.
 
 ## Using it
 
@@ -57,19 +57,49 @@ That prints `brake(no_signal)`, `run(100)`, `run(200)`, `run(250)` and `brake(gu
 - Tension is in newtons. Rates are in mm/s, and a negative one reels in. The numbers above are only
   an example, so choose your own for your line and tick rate.
 - Pass `none` on a tick with no new reading. An old one that's repeated looks like a live sensor.
-- The brake has three causes: `gust`, `no_signal` and `overload`. An overload is tension above the
-  cap while the winch is reeling in too fast to stop within the ramp limit.
-- A new winch's first command is to brake, so to change the settings, just replace the winch.
-- **The brake releases by itself** after `release_readings` calm readings, which are valid ones that
-  aren't gusts. The rate then ramps from 0.
+- The brake has four causes: `gust`, `no_signal`, `overload` and `stopped`. An overload is tension
+  above the cap while the winch is reeling in too fast to stop within the ramp limit.
+- A gust locks the drum, so **your rig needs a brake that slips** below the line's breaking load.
+- Readings aren't filtered, so one noise spike is a gust.
+- A new winch's first command is to brake, so to change the settings, replace the winch.
+- Unless the winch is stopped, **the brake releases by itself** after `release_readings` calm
+  readings, which are valid ones that aren't gusts. The rate then ramps from 0. For a restart by
+  hand, stop the winch whenever it goes from running to braked.
 - The package acts only when it's called, and doesn't know the line's length or the motor's top
   speed. Your rig needs its own end stops, and a watchdog that brakes if the commands stop.
-- **If anything else stops the motor, replace the winch** before the next tick, with
-  `winch = Winch.new(winch.settings)`. The old one can't tell that the motor has stopped, and would go
-  straight back to its last rate.
 - `Motor.set` can't wait. The compiler also counts any call to the host or to C as heap use, so a
   driver that makes one can't be under those two claims. It can store the command as `Drive` does,
-  for your loop to send straight after the tick.
+  for your loop to send straight after the tick or the stop.
+
+### Stopping it
+
+Between any two ticks, `winch.stop()` brakes the motor at once. Every tick then commands
+`brake(stopped)` until you call `winch.resume()`, and `winch.is_stopped` is true
+meanwhile. Go on calling `step`, so that the winch keeps up with the line.
+
+**If anything else brakes the motor, stop the winch** before the next tick. It can't tell otherwise,
+and would go straight back to its last rate. This test shows it, with the `FakeMotor` from below:
+
+```stet
+test "after the watchdog has braked, the winch waits for its crew and ramps from rest"
+  with Motor = FakeMotor {} {
+  var winch = Winch.new(settings)
+  for _ in 0..4 { _ = run_tick(edit winch, 500, -800) }
+  Motor.set(:brake(:no_signal))  // This is the watchdog.
+  winch.stop()
+  for _ in 0..100 { expect run_tick(edit winch, 500, -800) == :brake(:stopped) }
+
+  winch.resume()
+  expect run_tick(edit winch, 500, -800) == :brake(:stopped)
+  expect run_tick(edit winch, 500, -800) == :run(-100)
+}
+```
+
+- A resume gives the motor no command. The brake stays on until there have been `release_readings`
+  calm readings since then. Resuming a winch that isn't stopped changes nothing.
+- One resume undoes any number of stops, so a watchdog that resumes would end the crew's stop too.
+- **Replacing a stopped winch ends its stop,** since a new winch isn't stopped. If the old one's
+  `is_stopped` is true, stop the new one before its first tick.
 
 ## Testing a rig
 
@@ -95,7 +125,7 @@ test "my tick rides out two missing readings, and brakes on the third"
 ```
 
 `sample_gust` and `sample_dropouts` are made up. Load a recording of your own with
-`const storm: Str = embed "storm.txt"`.
+`const storm: Str = embed "storm.txt"`. `FakeMotor` counts each call of `stop` as a tick.
 
 ## What's proved
 

@@ -67,7 +67,7 @@ fn print_row(tick: Int, row: Row) {
 // Runs the winch until its ticks are done or it's canceled, and returns what happened on each.
 fn run_winch() -> List<Row> {
   // It never returns with the motor running.
-  claim last SimulatedRig.set(_, command) returned _ and command is :brake(_)
+  claim last SimulatedRig.set(_, command) returned _ and command == :brake(:stopped)
 
   var winch = Winch.new(settings), rows = List<Row>()
   rows.reserve(tick_count)  // Keeping a row then needs no memory either.
@@ -85,7 +85,7 @@ fn run_winch() -> List<Row> {
     }
 
     // The winch only acts when it's called, so don't leave the motor running.
-    Motor.set(:brake(:no_signal))
+    winch.stop()
   }
 
   rows
@@ -93,7 +93,7 @@ fn run_winch() -> List<Row> {
 
 fn main() {
   // The program never returns with the motor running.
-  claim last SimulatedRig.set(_, command) returned _ and command is :brake(_)
+  claim last SimulatedRig.set(_, command) returned _ and command == :brake(:stopped)
 
   // Left alone, these signals would end the program before it could brake.
   (rows, received) = sockets.until_signal([:int, :term, :hup, :quit, :xcpu], 5s, run_winch)

@@ -18,6 +18,7 @@ test "the demo brakes for each cause, and keeps to its tick rate" {
   expect lines[16] == "16  1090 N  brake (overload)"
   expect lines[32] == "32       -  brake (no_signal)"
   expect lines[39] == "39   650 N  -300 mm/s"
+  expect Motor.set.calls.size == 41 and Motor.set.calls[40].args.command == :brake(:stopped)
 }
 
 test "Ctrl-C brakes the motor before the demo ends" {
@@ -25,7 +26,7 @@ test "Ctrl-C brakes the motor before the demo ends" {
   with Console = FakeStdout.new(), Log = FakeLog.new() { main() }
   expect Motor.set.calls.size == 6
   expect Motor.set.calls[4].args.command == :run(-300)
-  expect Motor.set.calls[5].args.command is :brake(_)
+  expect Motor.set.calls[5].args.command == :brake(:stopped)
 }
 
 type DuringRun = Int where 0 <= it < 800
@@ -38,7 +39,7 @@ test "any request to stop brakes at once, and then ends the demo by its signal" 
   with Console = FakeStdout.new(), Log = FakeLog.new() { main() }
 
   expect Clock.monotonic() - started == Duration.from_ms(ms)
-  expect Motor.set.calls.last()?.args.command is some(:brake(_))
+  expect Motor.set.calls.last()?.args.command == :brake(:stopped)
   expect Signals.exit_signal == signal
 }
 

@@ -18,7 +18,7 @@ example() {
 }
 
 example 1 > src/main.stet
-example 2 > src/main.tests
+{ example 3; echo; example 2; } > src/main.tests
 stet prove
 stet test
 stet run src/main.stet > printed
