@@ -1,0 +1,37 @@
+#!/bin/sh
+# Adds a public method to a copy of the package, as a later change might. Each one that would get
+# around a rule has to fail its proof.
+set -eu
+
+package=$PWD
+copy=$(mktemp -d)
+trap 'rm -rf "$copy"' EXIT
+cd "$copy"
+cp "$package/package.stet" .
+
+prove_method() {
+  { cat "$package/kite_winch.stet"; printf '\npub fn Winch.later(edit self) { %s }\n' "$1"; } \
+    > kite_winch.stet
+  stet prove kite_winch.stet > report 2>&1
+}
+
+status=0
+
+# Asking for a false claim keeps a typo here from passing as a refusal.
+expect_refused() {
+  if prove_method "$1" || ! grep -q 'is false' report; then
+    cat report
+    echo "This should have been refused: $1"
+    status=1
+  fi
+}
+
+# A method that does no harm is accepted.
+prove_method '@readings_to_release = @readings_to_release' || { cat report; exit 1; }
+
+# These would end a hold early, reel in above the cap, and run blind.
+expect_refused '@readings_to_release = 0'
+expect_refused '@tension = none'
+expect_refused '@ticks_to_timeout = @settings.signal_timeout'
+
+exit $status
