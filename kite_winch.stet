@@ -74,10 +74,18 @@ pub unique type Winch {
   claim if @readings_to_release > 0 or not @has_started { @command is :brake(_) }
   claim @ticks_to_timeout <= @settings.signal_timeout
   claim @readings_to_release <= @settings.release_readings
+  claim if @is_stopped {
+    @command == :brake(:stopped) and @readings_to_release == @settings.release_readings
+  }
 
-  // A run is only proved for calls of `step`. This keeps any later method in line with the motor.
+  // A run is only proved for calls of `step`, `stop` and `resume`. The claims from here on cover
+  // any later method too. These keep it in line with the motor.
   claim every pub method {
     @command == old @command or (last Motor.set(sent) returned _ and sent == @command)
+  }
+
+  claim every pub method {
+    every Motor.set(sent) returned _ { sent == @command }
   }
 
   claim every pub method {
@@ -85,6 +93,24 @@ pub unique type Winch {
       (rate - (old @command).rate()).abs() <= old @settings.ramp_limit
     }
   }
+
+  // Only a tick brings news of the line, so nothing else may lift the cap or put off a timeout.
+  claim every pub method except [step] {
+    @tension == old @tension
+      and @ticks_to_timeout == old @ticks_to_timeout
+      and @has_started == old @has_started
+  }
+
+  // Nor may anything else change the command or the hold, except by stopping the winch.
+  claim every pub method except [step] {
+    @is_stopped or (@command == old @command and @readings_to_release == old @readings_to_release)
+  }
+
+  // Only a resume ends a stop.
+  claim every pub method except [resume] { @is_stopped or not old @is_stopped }
+
+  // Only a new winch has new settings.
+  claim every pub method { @settings == old @settings }
 
 // A new winch has had no signal, so it starts with its brake on. Its first command is always to
 // brake, since it may be taking over a motor that's running.
@@ -141,7 +167,7 @@ pub fn Winch.resume(edit self) uses nothing {
   claim not @is_stopped
   claim if not old @is_stopped { identical(self, old self) }
 
-  // Every stopped tick starts the hold again, so all of it is still to come.
+  // No reading counts toward a stopped winch's hold, so all of it is still to come.
   @is_stopped = false
 }
 
@@ -152,7 +178,7 @@ fn Winch.advance(edit self, reading: Newtons?, requested: Rate) {
     has_gust = @is_gust(tension)
     @tension = tension
     @ticks_to_timeout = @settings.signal_timeout
-    if @readings_to_release > 0 { @readings_to_release -= 1 }
+    if @readings_to_release > 0 and not @is_stopped { @readings_to_release -= 1 }
   } else if @ticks_to_timeout > 0 {
     @ticks_to_timeout -= 1
   }
@@ -185,6 +211,8 @@ fn Winch.is_gust(self, tension: Newtons) -> Bool {
 
 // Engages the brake, or starts its hold again.
 fn Winch.brake(edit self, cause: Cause) {
+  proved require cause is :stopped or not @is_stopped
+
   @command = :brake(cause)
   @readings_to_release = @settings.release_readings
 }

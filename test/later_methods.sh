@@ -10,8 +10,8 @@ cd "$copy"
 cp "$package/package.stet" .
 
 prove_method() {
-  { cat "$package/kite_winch.stet"; printf '\npub fn Winch.later(edit self) { %s }\n' "$1"; } \
-    > kite_winch.stet
+  cp "$package/kite_winch.stet" .
+  printf '\npub fn Winch.later(edit self) uses Motor { %s }\n' "$1" >> kite_winch.stet
   stet prove kite_winch.stet > report 2>&1
 }
 
@@ -27,11 +27,20 @@ expect_refused() {
 }
 
 # A method that does no harm is accepted.
-prove_method '@readings_to_release = @readings_to_release' || { cat report; exit 1; }
+prove_method '@stop()' || { cat report; exit 1; }
 
 # These would end a hold early, reel in above the cap, and run blind.
 expect_refused '@readings_to_release = 0'
 expect_refused '@tension = none'
 expect_refused '@ticks_to_timeout = @settings.signal_timeout'
+
+# These would end a stop, or get around a rule by another route.
+expect_refused '@is_stopped = false'
+expect_refused '@has_started = true'
+expect_refused '@settings = Settings { ..@settings, tension_cap: @settings.gust_tension }'
+expect_refused '_ = @step(0, 0)'
+expect_refused 'Motor.set(:run(1))'
+expect_refused 'Motor.set(:brake(:stopped))'
+expect_refused 'if not @is_stopped { @brake(:gust); Motor.set(@command) }'
 
 exit $status
