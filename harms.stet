@@ -31,9 +31,10 @@ pub fn lose_sensor(edit winch: Winch, requests: [Rate]) uses Motor {
   }
 }
 
-// The brake never sticks: a steady line frees it, even above the cap. That takes one reading more
-// than a hold does, since the first may be a sharp rise or an overload.
+// Unless the winch is stopped, the brake never sticks: a steady line frees it, even above the cap.
+// That takes one reading more than a hold does, since the first may be a sharp rise or an overload.
 pub fn hold_steady(edit winch: Winch, tension: Newtons, requests: [Rate]) uses Motor {
+  require not winch.is_stopped
   require winch.settings.lowest_reading <= tension <= winch.settings.gust_tension
   require requests.size > winch.settings.release_readings
 
