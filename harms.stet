@@ -1,5 +1,5 @@
 // Proves that the worst things can't happen to a winch, whatever has happened to it before. These
-// claims use none of proved.stet's definitions, so a mistake in one of its rules can't hide here.
+// claims use none of proved.stet's spec functions, so a mistake in its rules can't hide here.
 part of proved
 
 // A high reading is never dismissed, whether as a sensor fault or for any other reason.
@@ -18,16 +18,55 @@ pub fn take_over(settings: Settings, reading: Newtons?, requested: Rate) uses Mo
   _ = winch.step(reading, requested)
 }
 
-// No request keeps the winch running once its sensor has died.
-pub fn lose_sensor(edit winch: Winch, requests: [Rate]) uses Motor {
-  require requests.size >= winch.settings.signal_timeout
+// No request, stop or resume keeps the winch running once its sensor has died.
+pub fn lose_sensor(edit winch: Winch, events: [Event]) uses Motor {
+  require every event in events { event is not :tick(Tick { reading: some(_), .. }) }
+  require events.count(event => event is :tick(_)) >= winch.settings.signal_timeout
 
   claim last Motor.set(command) returned _ and command is :brake(_)
 
-  for done, requested in requests {
-    invariant winch.ticks_to_timeout <= max(winch.settings.signal_timeout - done, 0)
+  for done, event in events {
+    invariant winch.settings == old winch.settings
+    invariant winch.ticks_to_timeout
+      <= max(winch.settings.signal_timeout - events[..done].count(each => each is :tick(_)), 0)
+    invariant if events[..done].count(each => each is :tick(_)) >= winch.settings.signal_timeout {
+      winch.command is :brake(_) and last Motor.set(command) returned _ and command is :brake(_)
+    }
 
-    _ = winch.step(none, requested)
+    _ = play(edit winch, event)
+  }
+}
+
+// A winch that has been stopped doesn't move until it's resumed, whatever its line does.
+pub fn stay_stopped(edit winch: Winch, events: [Event]) uses Motor {
+  require not events.has(:resume)
+
+  claim Motor.set called
+  claim before Motor.set(command) { command is :brake(_) }
+
+  winch.stop()
+  for event in events {
+    invariant winch.is_stopped
+
+    _ = play(edit winch, event)
+  }
+}
+
+// No stops or resumes free the drum early after a gust.
+pub fn wait_out_gust(edit winch: Winch, gust: Newtons, requested: Rate, events: [Event])
+    uses Motor {
+  require gust > winch.settings.gust_tension
+  require events.count(event => event is :tick(_)) < winch.settings.release_readings
+
+  claim before Motor.set(command) { command is :brake(_) }
+
+  _ = winch.step(gust, requested)
+  for done, event in events {
+    invariant winch.settings == old winch.settings
+    invariant winch.readings_to_release
+      >= winch.settings.release_readings - events[..done].count(each => each is :tick(_))
+
+    _ = play(edit winch, event)
   }
 }
 
