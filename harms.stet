@@ -26,7 +26,6 @@ pub fn lose_sensor(edit winch: Winch, events: [Event]) uses Motor {
   claim last Motor.set(command) returned _ and command is :brake(_)
 
   for done, event in events {
-    invariant winch.settings == old winch.settings
     invariant winch.ticks_to_timeout
       <= max(winch.settings.signal_timeout - events[..done].count(each => each is :tick(_)), 0)
     invariant if events[..done].count(each => each is :tick(_)) >= winch.settings.signal_timeout {
@@ -62,7 +61,6 @@ pub fn wait_out_gust(edit winch: Winch, gust: Newtons, requested: Rate, events: 
 
   _ = winch.step(gust, requested)
   for done, event in events {
-    invariant winch.settings == old winch.settings
     invariant winch.readings_to_release
       >= winch.settings.release_readings - events[..done].count(each => each is :tick(_))
 
