@@ -1,6 +1,10 @@
 # Notes
 
 ## Open questions
+- **Should a stop keep the brake on for some least time?** Its hold counts readings since the resume,
+  as the owner asked. So with `release_readings: 1`, a stop and a resume just before a tick brake the
+  motor for almost no time, and that tick ramps from 0 though the drum may still be turning. With 2
+  or more, the brake is on for at least a whole tick.
 - **Should a line that's just `#` be refused?** It's a comment, as the owner asked. But a spreadsheet
   fills a column that's too narrow with `#`, and at a width of one, that tick can't be told from a
   comment. `##` and anything wider are refused.

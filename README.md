@@ -129,18 +129,20 @@ test "my tick rides out two missing readings, and brakes on the third"
 
 ## What's proved
 
-For all settings, readings and requests, and a run of any length, these hold of the commands that the
-motor gets ([proved.stet](proved.stet)):
+For all settings, readings and requests, and any number of ticks, stops and resumes in any order,
+these hold of the commands that the motor gets ([proved.stet](proved.stet)):
 
+- From a stop until the next resume, every command is `brake(stopped)`.
 - The commanded rate changes by at most the ramp limit per tick, unless the command is to brake.
 - The winch is never told to reel in while the latest valid reading is above the cap.
 - The brake is commanded on the tick that measures a gust, and `signal_timeout` ticks after the last
-  valid reading. Only those and an overload stop a running winch.
+  valid reading. Only those, an overload and a stop brake a running winch.
 - Whatever its cause, the brake stays on until there have been `release_readings` calm readings since
-  anything last called for it. It releases on that very reading, or a tick later if that came on the
-  winch's first tick.
-- The reported cause is the latest thing that called for the brake. If two do on one tick, a gust is
-  reported over an overload. A new winch reports `no_signal` until something else does.
+  anything last called for it, which a stop does until it's resumed. It releases on that very reading,
+  or a tick later if that came on the winch's first tick.
+- The reported cause is the latest thing that called for the brake. If two do on one tick, a stop is
+  reported over the rest, and a gust over an overload. A new winch reports `no_signal` until something
+  else does.
 - A running winch gets as near to the request as the ramp allows. Above the cap it aims for the relief
   rate, if that's higher.
 
@@ -148,14 +150,24 @@ Whatever has happened before, and without relying on those rules ([harms.stet](h
 
 - A reading above the cap or `gust_tension` is never dismissed as a sensor fault.
 - A new winch's first command is to brake.
-- No request keeps the winch running once its sensor has been silent for `signal_timeout` ticks.
-- The brake never sticks. The winch is running after `release_readings` + 1 ticks of one steady, valid
-  reading that isn't above `gust_tension`.
+- A stopped winch is never told to run until it's resumed.
+- No request, stop or resume keeps the winch running once its sensor has been silent for
+  `signal_timeout` ticks.
+- After a reading above `gust_tension`, no stops or resumes get the winch to run in fewer than
+  `release_readings` ticks.
+- Unless the winch is stopped, the brake never sticks. The winch is running after
+  `release_readings` + 1 ticks of one steady, valid reading that isn't above `gust_tension`.
 
 Each `step` gives the motor exactly one command, which is the one that it returns, and
-`Command.rate` gives that command's rate, or 0 for the brake. The package's own code in a step never
-allocates or frees memory, never panics and always ends. All settings that are in range are accepted,
-and no others can exist. When the demo returns, its last command was to brake.
+`Command.rate` gives that command's rate, or 0 for the brake. Each `stop` gives it exactly one too.
+A `resume` gives it none, and changes nothing unless the winch is stopped. The package's own code in
+those three never allocates or frees memory, never panics and always ends. All settings that are in
+range are accepted, and no others can exist. When the demo returns, its last command was
+`brake(stopped)`.
+
+Apart from `step`, a public method that edits a winch can't change its latest tension or its timeout,
+and can change its command or its hold only by stopping it. No such method changes its settings, and
+only `resume` ends a stop. That goes for any that's added later too.
 
 ### Where the proofs stop
 
@@ -163,7 +175,9 @@ and no others can exist. When the demo returns, its last command was to brake.
   truth, or how fast the real brake bites.
 - They count ticks, and not time. A loop that runs late ticks back to back rushes the ramp and the
   hold, so drop the missed ones, as the demo does.
-- They take the winch to be all that commands the motor.
+- They take the winch to be all that commands the motor, and a stop to last only as long as its winch.
+- The rules for later methods cover those that take `edit self`. Any other function that's added to
+  kite_winch.stet could still get around them.
 - They don't cover a program that's killed, or that panics outside the package, which leaves the motor
   running until your watchdog acts.
 - The compiler checks heap use for each program, along with its driver. Here that's the demo and the
@@ -182,6 +196,7 @@ are at least 1, `relief_rate` and `gust_rise` are at least 0, and
 - The fakes, and reading a recording.
 - That the compiler refuses a program that copies a `Winch`, builds one without `Winch.new` or sets
   its fields, and one whose driver allocates under those two claims.
+- That the proofs refuse the harmful methods in [test/later_methods.sh](test/later_methods.sh).
 - This page's examples, and the demo's output and timing.
 - That the demo brakes at Ctrl-C, or at another signal that asks it to stop.
 
