@@ -97,6 +97,9 @@ test "after the watchdog has braked, the winch waits for its crew and ramps from
 
 - A resume gives the motor no command. The brake stays on until there have been `release_readings`
   calm readings since then. Resuming a winch that isn't stopped changes nothing.
+- **A stop has no least time.** With `release_readings: 1`, a stop and a resume just before a tick
+  brake the motor for almost no time, and that tick ramps from 0 though the drum may still be turning.
+  So choose a `release_readings` whose hold is long enough for your drum to stop.
 - One resume undoes any number of stops, so a watchdog that resumes would end the crew's stop too.
 - **Replacing a stopped winch ends its stop,** since a new winch isn't stopped. If the old one's
   `is_stopped` is true, stop the new one before its first tick.
@@ -106,7 +109,8 @@ test "after the watchdog has braked, the winch waits for its crew and ramps from
 Your tests can import fakes from the package. A recording has a word for each tick, which is whole
 newtons or `-` for a dropout. A `#` starts a comment if a space, a tab or the end of the line follows
 it. Any other `#` is refused, so change a spreadsheet's `#N/A` to `-`. A blank line is refused too.
-Remove any column of times from a log, or it's played as tension.
+Remove any column of times from a log, or it's played as tension. A lone `#` is a comment, so a tick
+is lost if a spreadsheet shows its cell that way, as it does in a column that's one character wide.
 
 ```stet
 import rig/kite_winch { FakeMotor, FakeSensor, TensionSensor }
