@@ -10,6 +10,22 @@ pub type Rate = Int
 
 pub type Newtons = Int
 
+pub type Millimeters = Int
+
+// How far and how fast the line may go.
+pub data Limits {
+  // The least and the most line that may be out.
+  shortest: Millimeters where 0 <= it <= 100_000_000,
+  longest: Millimeters where 0 <= it <= 100_000_000,
+  // The top speeds, in mm/s.
+  top_reel_in: Int where 1 <= it <= 1_000_000,
+  top_payout: Int where 1 <= it <= 1_000_000,
+  // The speed to shed per tick near an end. Keep it to half the ramp limit or less.
+  slowing: Int where it >= 1,
+  // How often the rig calls `Winch.step`.
+  ticks_per_second: Int where 1 <= it <= 10_000,
+} where shortest <= longest
+
 pub data Settings {
   // The most that the rate may change from one tick to the next.
   ramp_limit: Int where it >= 1,
@@ -27,7 +43,11 @@ pub data Settings {
   release_readings: Int where it >= 1,
   // A lower reading is a sensor fault. Set it below 0 if a slack line can read slightly negative.
   lowest_reading: Newtons = 0,
-} where lowest_reading <= tension_cap <= gust_tension
+  // Without these, the winch has no ends and no top speeds.
+  limits: Limits? = none,
+}
+  where lowest_reading <= tension_cap <= gust_tension,
+    if limits is some(given) { given.slowing <= ramp_limit }
 
 // Why the brake is on. An overload is tension above the cap while the winch is reeling in too fast
 // to stop within the ramp limit. The cause is `stopped` if the rig called `Winch.stop`.
@@ -74,6 +94,10 @@ pub unique type Winch {
   claim if @readings_to_release > 0 or not @has_started { @command is :brake(_) }
   claim @ticks_to_timeout <= @settings.signal_timeout
   claim @readings_to_release <= @settings.release_readings
+  claim if @settings.limits is some(limits) {
+    -limits.top_reel_in <= @command.rate() <= limits.top_payout
+  }
+
   claim if @is_stopped {
     @command == :brake(:stopped) and @readings_to_release == @settings.release_readings
   }
@@ -199,7 +223,13 @@ fn Winch.advance(edit self, reading: Newtons?, requested: Rate) {
 fn Winch.next_rate(self, requested: Rate) -> Rate? {
   is_over_cap = @tension is some(tension) and tension > @settings.tension_cap
   target = if is_over_cap { max(requested, @settings.relief_rate) } else { requested }
-  rate = ramp(@command.rate(), target, @settings.ramp_limit)
+  aim = if @settings.limits is some(limits) {
+    target.clamp(-limits.top_reel_in, limits.top_payout)
+  } else {
+    target
+  }
+
+  rate = ramp(@command.rate(), aim, @settings.ramp_limit)
   if is_over_cap and rate < 0 { none } else { rate }
 }
 
