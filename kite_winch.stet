@@ -51,7 +51,7 @@ pub data Settings {
 
 // Why the brake is on. An overload is tension above the cap while the winch is reeling in too fast
 // to stop within the ramp limit. The cause is `stopped` if the rig called `Winch.stop`.
-pub type Cause = gust | no_signal | overload | stopped
+pub type Cause = gust | no_signal | no_length | overload | stopped
 
 // What the motor is to do until the next tick. It can't be told to run against its brake.
 pub type Command = run(Rate) | brake(Cause)
@@ -84,6 +84,8 @@ pub unique type Winch {
   pub readonly tension: Newtons?,
   // How many more ticks without a valid reading it takes to lose the signal.
   pub readonly ticks_to_timeout: Int where it >= 0,
+  // How many more ticks without a length it takes to lose that. Without limits, it stays at 0.
+  pub readonly ticks_to_length_timeout: Int where it >= 0,
   // How many more calm readings it takes to release the brake.
   pub readonly readings_to_release: Int where it >= 0,
   // Whether this winch has had a tick.
@@ -93,6 +95,7 @@ pub unique type Winch {
 }
   claim if @readings_to_release > 0 or not @has_started { @command is :brake(_) }
   claim @ticks_to_timeout <= @settings.signal_timeout
+  claim @ticks_to_length_timeout <= @settings.signal_timeout
   claim @readings_to_release <= @settings.release_readings
   claim if @settings.limits is some(limits) {
     -limits.top_reel_in <= @command.rate() <= limits.top_payout
@@ -144,6 +147,7 @@ pub fn Winch.new(settings: Settings) -> Winch {
     command: :brake(:no_signal),
     tension: none,
     ticks_to_timeout: 0,
+    ticks_to_length_timeout: 0,
     readings_to_release: settings.release_readings,
     has_started: false,
     is_stopped: false,
@@ -151,8 +155,14 @@ pub fn Winch.new(settings: Settings) -> Winch {
 }
 
 // Runs one control tick, and returns the command that it gave the motor. Pass none if there's no
-// new reading, since an old one that's repeated would hide a dead sensor.
-pub fn Winch.step(edit self, reading: Newtons?, requested: Rate) -> Command uses Motor {
+// new reading, or no new length, since an old one that's repeated would hide a dead sensor. A winch
+// without limits ignores the length.
+pub fn Winch.step(
+  edit self,
+  reading: Newtons?,
+  requested: Rate,
+  length: Millimeters? = none,
+) -> Command uses Motor {
   claim never allocates
   claim never frees
   claim never panics
@@ -161,6 +171,7 @@ pub fn Winch.step(edit self, reading: Newtons?, requested: Rate) -> Command uses
   claim if result is :run(rate) { (rate - (old @command).rate()).abs() <= @settings.ramp_limit }
   claim if @tension is some(tension) and tension > @settings.tension_cap { result.rate() >= 0 }
 
+  @take_in_length(length)
   @advance(reading, requested)
   Motor.set(@command)
   @has_started = true
@@ -195,7 +206,16 @@ pub fn Winch.resume(edit self) uses nothing {
   @is_stopped = false
 }
 
-// Takes in one tick's inputs, and decides its command.
+fn Winch.take_in_length(edit self, length: Millimeters?) {
+  if @settings.limits is none { return }
+  if length is not none {
+    @ticks_to_length_timeout = @settings.signal_timeout
+  } else if @ticks_to_length_timeout > 0 {
+    @ticks_to_length_timeout -= 1
+  }
+}
+
+// Takes in one tick's reading and request, and decides its command.
 fn Winch.advance(edit self, reading: Newtons?, requested: Rate) {
   var has_gust = false
   if reading is some(tension) and tension >= @settings.lowest_reading {
@@ -213,6 +233,8 @@ fn Winch.advance(edit self, reading: Newtons?, requested: Rate) {
     @brake(:gust)
   } else if @ticks_to_timeout == 0 {
     @brake(:no_signal)
+  } else if @settings.limits is not none and @ticks_to_length_timeout == 0 {
+    @brake(:no_length)
   } else if @readings_to_release == 0 and @has_started {
     if @next_rate(requested) is some(rate) { @command = :run(rate) } else { @brake(:overload) }
   }

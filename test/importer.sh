@@ -46,13 +46,15 @@ expect_refused private-field 'pub fn misuse() -> Winch {
     command: :run(500),
     tension: 0,
     ticks_to_timeout: 1,
+    ticks_to_length_timeout: 1,
     readings_to_release: 0,
     has_started: true,
     is_stopped: false,
   }
 }'
 
-fields='settings command tension ticks_to_timeout readings_to_release has_started is_stopped'
+fields='settings command tension ticks_to_timeout readings_to_release has_started is_stopped
+  ticks_to_length_timeout'
 for field in $fields; do
   expect_refused private-field \
     "pub fn misuse(edit winch: Winch, other: Winch) { winch.$field = other.$field }"
