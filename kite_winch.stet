@@ -5,12 +5,16 @@ pub module
 // A crash would leave the motor running at its last rate.
 must not panic
 
+import ./easing
+
 // Millimeters of line per second. A positive rate pays out, and a negative one reels in.
 pub type Rate = Int
 
 pub type Newtons = Int
 
 pub type Millimeters = Int
+
+pub type End = shortest | longest
 
 // How far and how fast the line may go.
 pub data Limits {
@@ -50,8 +54,9 @@ pub data Settings {
     if limits is some(given) { given.slowing <= ramp_limit }
 
 // Why the brake is on. An overload is tension above the cap while the winch is reeling in too fast
-// to stop within the ramp limit. The cause is `stopped` if the rig called `Winch.stop`.
-pub type Cause = gust | no_signal | no_length | overload | stopped
+// to stop within the ramp limit. The cause is `end_of_line` if the ramp couldn't stop the line by
+// the end that it's heading for, and `stopped` if the rig called `Winch.stop`.
+pub type Cause = gust | no_signal | no_length | overload | end_of_line | stopped
 
 // What the motor is to do until the next tick. It can't be told to run against its brake.
 pub type Command = run(Rate) | brake(Cause)
@@ -84,6 +89,12 @@ pub unique type Winch {
   pub readonly tension: Newtons?,
   // How many more ticks without a valid reading it takes to lose the signal.
   pub readonly ticks_to_timeout: Int where it >= 0,
+  // The latest length, moved on by each tick's command from then on, the latest included. It's in
+  // mm times the ticks per second, so that no fraction is lost. It's 0 until there has been a
+  // length.
+  pub readonly scaled_length: i128,
+  // The end, if either, that cut the latest tick's aim further than the top speed did.
+  pub readonly cut_by: End?,
   // How many more ticks without a length it takes to lose that. Without limits, it stays at 0.
   pub readonly ticks_to_length_timeout: Int where it >= 0,
   // How many more calm readings it takes to release the brake.
@@ -147,6 +158,8 @@ pub fn Winch.new(settings: Settings) -> Winch {
     command: :brake(:no_signal),
     tension: none,
     ticks_to_timeout: 0,
+    scaled_length: 0,
+    cut_by: none,
     ticks_to_length_timeout: 0,
     readings_to_release: settings.release_readings,
     has_started: false,
@@ -207,8 +220,9 @@ pub fn Winch.resume(edit self) uses nothing {
 }
 
 fn Winch.take_in_length(edit self, length: Millimeters?) {
-  if @settings.limits is none { return }
-  if length is not none {
+  limits = @settings.limits else return
+  if length is some(measured) {
+    @scaled_length = i128(measured) * limits.ticks_per_second
     @ticks_to_length_timeout = @settings.signal_timeout
   } else if @ticks_to_length_timeout > 0 {
     @ticks_to_length_timeout -= 1
@@ -236,23 +250,61 @@ fn Winch.advance(edit self, reading: Newtons?, requested: Rate) {
   } else if @settings.limits is not none and @ticks_to_length_timeout == 0 {
     @brake(:no_length)
   } else if @readings_to_release == 0 and @has_started {
-    if @next_rate(requested) is some(rate) { @command = :run(rate) } else { @brake(:overload) }
+    @follow(requested)
   }
 }
 
-// Ramps toward the request, as far as the cap allows. Returns none if the ramp would still be
-// reeling in above the cap, since only the brake may stop the drum any faster.
-fn Winch.next_rate(self, requested: Rate) -> Rate? {
+// Ramps toward the request, as far as the cap and the limits allow. It brakes if the ramp would
+// still be reeling in above the cap, or couldn't stop by an end, since only the brake may stop the
+// drum any faster.
+fn Winch.follow(edit self, requested: Rate) {
+  proved require @readings_to_release == 0 and @has_started
+
   is_over_cap = @tension is some(tension) and tension > @settings.tension_cap
   target = if is_over_cap { max(requested, @settings.relief_rate) } else { requested }
-  aim = if @settings.limits is some(limits) {
-    target.clamp(-limits.top_reel_in, limits.top_payout)
+  aim = @aim_for(target)
+  rate = ramp(@command.rate(), aim.rate, @settings.ramp_limit)
+  if is_over_cap and rate < 0 {
+    @brake(:overload)
+  } else if not @can_stop(rate) {
+    @brake(:end_of_line)
   } else {
-    target
+    @command = :run(rate)
+    @cut_by = aim.cut_by
+    if @settings.limits is not none { @scaled_length += rate }
   }
+}
 
-  rate = ramp(@command.rate(), aim, @settings.ramp_limit)
-  if is_over_cap and rate < 0 { none } else { rate }
+// The rate to ramp toward, and the end that cut it further than the top speed did, if either.
+data Aim { rate: Rate, cut_by: End? = none }
+
+// Cuts a target to the top speed, and then to what the slowing can shed before the end.
+fn Winch.aim_for(self, target: Rate) -> Aim {
+  limits = @settings.limits else return Aim { rate: target }
+  capped = target.clamp(-limits.top_reel_in, limits.top_payout)
+  end = end_ahead(capped)
+  speed = easing.highest_fit(capped.abs(), limits.slowing, @room(limits, end))
+  if speed == capped.abs() { return Aim { rate: capped } }
+  Aim { rate: if capped < 0 { -speed } else { speed }, cut_by: end }
+}
+
+// Whether the ramp could bring this rate to rest by the end that it's heading for.
+fn Winch.can_stop(self, rate: Rate) -> Bool {
+  limits = @settings.limits else return true
+  easing.fits(rate.abs(), @settings.ramp_limit, @room(limits, end_ahead(rate)))
+}
+
+// How far the line is from an end, scaled as its length is. It's negative past that end.
+fn Winch.room(self, limits: Limits, end: End) -> i128 {
+  match end {
+    :shortest => @scaled_length - limits.shortest * limits.ticks_per_second
+    :longest => limits.longest * limits.ticks_per_second - @scaled_length
+  }
+}
+
+// Either end will do for a rate of 0, since rest always fits.
+fn end_ahead(rate: Rate) -> End {
+  if rate < 0 { :shortest } else { :longest }
 }
 
 // A rise across a dropout isn't spread over its ticks, since it may all have come in one of them.
@@ -266,6 +318,7 @@ fn Winch.brake(edit self, cause: Cause) {
   proved require cause is :stopped or not @is_stopped
 
   @command = :brake(cause)
+  @cut_by = none
   @readings_to_release = @settings.release_readings
 }
 

@@ -46,6 +46,8 @@ expect_refused private-field 'pub fn misuse() -> Winch {
     command: :run(500),
     tension: 0,
     ticks_to_timeout: 1,
+    scaled_length: 0,
+    cut_by: none,
     ticks_to_length_timeout: 1,
     readings_to_release: 0,
     has_started: true,
@@ -54,7 +56,7 @@ expect_refused private-field 'pub fn misuse() -> Winch {
 }'
 
 fields='settings command tension ticks_to_timeout readings_to_release has_started is_stopped
-  ticks_to_length_timeout'
+  scaled_length cut_by ticks_to_length_timeout'
 for field in $fields; do
   expect_refused private-field \
     "pub fn misuse(edit winch: Winch, other: Winch) { winch.$field = other.$field }"

@@ -7,7 +7,7 @@ package=$PWD
 copy=$(mktemp -d)
 trap 'rm -rf "$copy"' EXIT
 cd "$copy"
-cp "$package/package.stet" .
+cp "$package/package.stet" "$package/easing.stet" .
 
 prove_method() {
   cp "$package/kite_winch.stet" .
