@@ -20,6 +20,23 @@ pub fn FakeMotor.first_trip(self) -> Int? {
   none
 }
 
+// A motor with a line on its drum. Each tick at a rate moves the line by exactly that rate divided
+// by the ticks per second, and the brake stops it at once. It has no ends of its own.
+pub type FakeDrum { ticks_per_second: Int where it >= 1, scaled_length: i128 }
+
+pub fn FakeDrum.new(length: Millimeters, ticks_per_second: Int) -> FakeDrum {
+  FakeDrum { ticks_per_second, scaled_length: i128(length) * ticks_per_second }
+}
+
+pub FakeDrum is Motor {
+  fn set(edit self, command: Command) { @scaled_length += command.rate() }
+}
+
+// The length of line that's out, to the nearest mm. A half rounds up.
+pub fn FakeDrum.length(self) -> Millimeters {
+  Int((@scaled_length + @ticks_per_second / 2).floor_div(@ticks_per_second))
+}
+
 // A sensor that gives the next of its readings on each call. After the last, it's silent for good.
 pub data FakeSensor { readings: List<Newtons?>, ticks_played: Size = 0 }
 
@@ -66,7 +83,8 @@ pub fn FakeSensor.replaying(recording: Str) -> FakeSensor fails BadRecording {
   FakeSensor { readings }
 }
 
-// Plays a whole recording to a new winch, with one request throughout, and returns its motor.
+// Plays a whole recording to a new winch, with one request throughout, and returns its motor. A
+// recording has no lengths, so a winch with limits would stay braked.
 pub fn replay(settings: Settings, recording: Str, requested: Rate) -> FakeMotor fails BadRecording {
   var winch = Winch.new(settings), motor = FakeMotor {}
   sensor = FakeSensor.replaying(recording)

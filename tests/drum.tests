@@ -1,0 +1,91 @@
+// Rehearses landings with the fake drum, as a rig builder would.
+
+import kite_winch { Command, FakeDrum, Limits, Motor, Settings, Winch }
+
+const limits = Limits {
+  shortest: 5000,
+  longest: 300_000,
+  top_reel_in: 2000,
+  top_payout: 4000,
+  slowing: 50,
+  ticks_per_second: 50,
+}
+
+const usual = Settings {
+  ramp_limit: 100,
+  tension_cap: 900,
+  relief_rate: 150,
+  gust_tension: 1500,
+  gust_rise: 600,
+  signal_timeout: 3,
+  release_readings: 2,
+  lowest_reading: -20,
+  limits,
+}
+
+test "the drum keeps fractions, and reports the nearest millimeter"
+    with Motor = FakeDrum.new(0, 10) {
+  commands: List<Command> = [:run(4), :run(1), :brake(:gust), :run(-10), :run(-1), :run(1006)]
+  lengths = commands.map(command => {
+    Motor.set(command)
+    Motor.length()
+  })
+
+  expect lengths == [0, 1, 1, 0, -1, 100]
+}
+
+test "a drum reports the length that it starts at" (length: Int) {
+  expect FakeDrum.new(length, each(1, 3, 10_000)).length() == length
+}
+
+// The command that a tick gave, and the length that the drum reported after it.
+data Row { command: Command, length: Int }
+
+fn rehearse(
+  settings: Settings,
+  start: Int,
+  ticks: Size,
+  tension: Int,
+  requested: Int,
+) -> List<Row> {
+  given = settings.limits else panic("a rehearsal needs limits")
+  var winch = Winch.new(settings), rows = List<Row>()
+  with Motor = FakeDrum.new(start, given.ticks_per_second) {
+    for _ in 0..ticks {
+      command = winch.step(tension, requested, Motor.length())
+      rows.push(Row { command, length: Motor.length() })
+    }
+  }
+
+  rows
+}
+
+test "a landing from 200 m ends at rest on the shortest length" {
+  rows = rehearse(usual, 200_000, 6000, 500, -3000)
+  expect rows[0].command == :brake(:no_signal)
+  expect rows[1..].all(row => row.command is :run(rate) and rate >= -2000 and row.length >= 5000)
+  expect rows.last() == Row { command: :run(0), length: 5000 }
+}
+
+test "a strong wind only pays out as far as the longest length" {
+  rows = rehearse(usual, 290_000, 6000, 1000, -3000)
+  expect rows[1..].all(row => row.command is :run(rate) and rate >= 0 and row.length <= 300_000)
+  expect rows.last() == Row { command: :run(0), length: 300_000 }
+}
+
+test "the longest line lands from the highest speed" {
+  widest = Limits {
+    shortest: 0,
+    longest: 100_000_000,
+    top_reel_in: 1_000_000,
+    top_payout: 1_000_000,
+    slowing: 500,
+    ticks_per_second: 100,
+  }
+
+  settings = Settings { ..usual, ramp_limit: 1000, limits: widest }
+  rows = rehearse(settings, 100_000_000, 12_000, 500, Int.min_value())
+  expect rows[1..].all(row => row.command is :run(_) and row.length >= 0)
+  expect rows.any(row => row.command == :run(-1_000_000))
+  expect rows.last() == Row { command: :run(0), length: 0 }
+}
