@@ -1,7 +1,11 @@
 # Notes
 
 ## Open questions
-None.
+- **Should the easing leave a margin for rounding?** It has none, as the owner asked, and a slowing of
+  half the ramp limit doesn't always make up for that. At 200 ticks per second, with a ramp limit of
+  100 and a slowing of 50, the last millimeter allows 116 mm/s. When the length rounds to the end, the
+  ramp can't shed that, so the landing ends with `brake(end_of_line)` and not with easing. A length
+  that's a tick late can do the same at 10 or 50 ticks per second.
 
 ## Rules that must always hold
 1. The winch never jerks the line: its rate changes by at most the ramp limit per tick, unless it

@@ -67,6 +67,16 @@ test "a landing from 200 m ends at rest on the shortest length" {
   expect rows.last() == Row { command: :run(0), length: 5000 }
 }
 
+// The last millimeter allows 116 mm/s here, and the ramp can't shed that when the length rounds
+// down.
+test "at 200 ticks per second, rounding trips the brake even with half the ramp limit as slowing" {
+  settings = Settings { ..usual, limits: Limits { ..limits, ticks_per_second: 200 } }
+  rows = rehearse(settings, 8000, 600, 500, -3000)
+  expect rows[1..].filter(row => row.command is :brake(_))
+    == List.filled(2, Row { command: :brake(:end_of_line), length: 5000 })
+  expect rows.last() == Row { command: :run(0), length: 5000 }
+}
+
 test "a strong wind only pays out as far as the longest length" {
   rows = rehearse(usual, 290_000, 6000, 1000, -3000)
   expect rows[1..].all(row => row.command is :run(rate) and rate >= 0 and row.length <= 300_000)
