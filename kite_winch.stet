@@ -5,6 +5,7 @@ pub module
 // A crash would leave the motor running at its last rate.
 must not panic
 
+import cost
 import ./easing
 
 // Millimeters of line per second. A positive rate pays out, and a negative one reels in.
@@ -112,6 +113,9 @@ pub unique type Winch {
     -limits.top_reel_in <= @command.rate() <= limits.top_payout
   }
 
+  // A length times the ticks per second is within this, and no move takes the line past an end.
+  claim -(1 << 77) <= @scaled_length <= 1 << 77
+  claim if @command is :brake(_) { @cut_by is none }
   claim if @is_stopped {
     @command == :brake(:stopped) and @readings_to_release == @settings.release_readings
   }
@@ -132,16 +136,22 @@ pub unique type Winch {
     }
   }
 
-  // Only a tick brings news of the line, so nothing else may lift the cap or put off a timeout.
+  // Only a tick brings news of the line, so nothing else may lift the cap, change the length or put
+  // off a timeout.
   claim every pub method except [step] {
     @tension == old @tension
       and @ticks_to_timeout == old @ticks_to_timeout
+      and @scaled_length == old @scaled_length
+      and @ticks_to_length_timeout == old @ticks_to_length_timeout
       and @has_started == old @has_started
   }
 
-  // Nor may anything else change the command or the hold, except by stopping the winch.
+  // Nor may anything else change the command, its cut or the hold, except by stopping the winch.
   claim every pub method except [step] {
-    @is_stopped or (@command == old @command and @readings_to_release == old @readings_to_release)
+    @is_stopped
+      or (@command == old @command
+        and @cut_by == old @cut_by
+        and @readings_to_release == old @readings_to_release)
   }
 
   // Only a resume ends a stop.
@@ -231,6 +241,8 @@ fn Winch.take_in_length(edit self, length: Millimeters?) {
 
 // Takes in one tick's reading and request, and decides its command.
 fn Winch.advance(edit self, reading: Newtons?, requested: Rate) {
+  claim cost.steps() <= 30
+
   var has_gust = false
   if reading is some(tension) and tension >= @settings.lowest_reading {
     has_gust = @is_gust(tension)

@@ -34,6 +34,11 @@ expect_refused '@readings_to_release = 0'
 expect_refused '@tension = none'
 expect_refused '@ticks_to_timeout = @settings.signal_timeout'
 
+# These would run past an end, run on without a length, and hide an end from the rig.
+expect_refused '@scaled_length = 0'
+expect_refused '@ticks_to_length_timeout = @settings.signal_timeout'
+expect_refused '@cut_by = none'
+
 # These would end a stop, or get around a rule by another route.
 expect_refused '@is_stopped = false'
 expect_refused '@has_started = true'
