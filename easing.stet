@@ -74,6 +74,8 @@ pub fn highest_fit(wanted: Speed, step: Int, room: i128) -> Speed {
 pub proof fn travel_grows(slow: Int, fast: Int, large_step: Int, small_step: Int) {
   require slow <= fast and 1 <= small_step <= large_step
 
+  about travel(slow, large_step), travel(fast, small_step)
+
   claim travel(slow, large_step) <= travel(fast, small_step)
 
   if slow > 0 {

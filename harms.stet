@@ -3,19 +3,24 @@
 part of proved
 
 // A high reading is never dismissed, whether as a sensor fault or for any other reason.
-pub fn measure(edit winch: Winch, tension: Newtons, requested: Rate) -> Command uses Motor {
+pub fn measure(
+  edit winch: Winch,
+  tension: Newtons,
+  requested: Rate,
+  length: Millimeters?,
+) -> Command uses Motor {
   claim if tension > winch.settings.gust_tension { result is :brake(_) }
   claim if tension > winch.settings.tension_cap and result is :run(rate) { rate >= 0 }
 
-  winch.step(tension, requested)
+  winch.step(tension, requested, length)
 }
 
 // A new winch can't jerk the line or run into a gust, whatever the motor was doing before it.
-pub fn take_over(settings: Settings, reading: Newtons?, requested: Rate) uses Motor {
+pub fn take_over(settings: Settings, tick: Tick) uses Motor {
   claim Motor.set.calls.size == 1 and last Motor.set(command) returned _ and command is :brake(_)
 
   var winch = Winch.new(settings)
-  _ = winch.step(reading, requested)
+  _ = winch.step(tick.reading, tick.requested, tick.length)
 }
 
 // No request, stop or resume keeps the winch running once its sensor has died.
@@ -52,14 +57,19 @@ pub fn stay_stopped(edit winch: Winch, events: [Event]) uses Motor {
 }
 
 // No stops or resumes free the drum early after a gust.
-pub fn wait_out_gust(edit winch: Winch, gust: Newtons, requested: Rate, events: [Event])
-    uses Motor {
+pub fn wait_out_gust(
+  edit winch: Winch,
+  gust: Newtons,
+  requested: Rate,
+  length: Millimeters?,
+  events: [Event],
+) uses Motor {
   require gust > winch.settings.gust_tension
   require events.count(event => event is :tick(_)) < winch.settings.release_readings
 
   claim before Motor.set(command) { command is :brake(_) }
 
-  _ = winch.step(gust, requested)
+  _ = winch.step(gust, requested, length)
   for done, event in events {
     invariant winch.readings_to_release
       >= winch.settings.release_readings - events[..done].count(each => each is :tick(_))
@@ -70,8 +80,10 @@ pub fn wait_out_gust(edit winch: Winch, gust: Newtons, requested: Rate, events: 
 
 // Unless the winch is stopped, the brake never sticks: a steady line frees it, even above the cap.
 // That takes one reading more than a hold does, since the first may be a sharp rise or an overload.
-pub fn hold_steady(edit winch: Winch, tension: Newtons, requests: [Rate]) uses Motor {
+pub fn hold_steady(edit winch: Winch, tension: Newtons, length: Millimeters?, requests: [Rate])
+    uses Motor {
   require not winch.is_stopped
+  require length is not none or winch.settings.limits is none
   require winch.settings.lowest_reading <= tension <= winch.settings.gust_tension
   require requests.size > winch.settings.release_readings
 
@@ -83,8 +95,11 @@ pub fn hold_steady(edit winch: Winch, tension: Newtons, requests: [Rate]) uses M
         and winch.tension == tension
         and winch.readings_to_release <= max(winch.settings.release_readings + 1 - done, 0)
         and (tension <= winch.settings.tension_cap or winch.command.rate() >= 0)
+        and (length is not some(measured)
+          or winch.settings.limits is not some(limits)
+          or can_stop(winch.settings, measured * limits.ticks_per_second, winch.command.rate()))
     }
 
-    _ = winch.step(tension, requested)
+    _ = winch.step(tension, requested, length)
   }
 }
