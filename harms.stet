@@ -78,8 +78,9 @@ pub fn wait_out_gust(
   }
 }
 
-// Unless the winch is stopped, the brake never sticks: a steady line frees it, even above the cap.
-// That takes one reading more than a hold does, since the first may be a sharp rise or an overload.
+// Unless the winch is stopped or lacks a length, the brake never sticks: a steady line frees it,
+// even above the cap or past an end. That takes one reading more than a hold does, since the first
+// may be a sharp rise, an overload or the end of the line.
 pub fn hold_steady(edit winch: Winch, tension: Newtons, length: Millimeters?, requests: [Rate])
     uses Motor {
   require not winch.is_stopped
@@ -102,4 +103,95 @@ pub fn hold_steady(edit winch: Winch, tension: Newtons, length: Millimeters?, re
 
     _ = winch.step(tension, requested, length)
   }
+}
+
+// No lengths keep the brake on, however they jump about. They can only trip it again once it's off.
+pub fn release_at_any_length(edit winch: Winch, tension: Newtons, ticks: [Tick]) uses Motor {
+  require not winch.is_stopped
+  require winch.settings.lowest_reading <= tension <= winch.settings.gust_tension
+  require every tick in ticks { tick.reading == tension and tick.length is not none }
+  require ticks.size > winch.settings.release_readings
+
+  claim last Motor.set(command) returned _ and command is :run(_)
+
+  for done, tick in ticks {
+    invariant if done > 0 {
+      winch.has_started
+        and winch.tension == tension
+        and winch.command is :brake(_)
+        and winch.readings_to_release <= winch.settings.release_readings + 1 - done
+        and done <= winch.settings.release_readings
+    }
+
+    if winch.step(tick.reading, tick.requested, tick.length) is :run(_) { return }
+  }
+}
+
+// No request, stop or resume keeps a winch with limits running once its lengths have ended.
+pub fn lose_length(edit winch: Winch, events: [Event]) uses Motor {
+  require winch.settings.limits is not none
+  require every event in events { event is not :tick(Tick { length: some(_), .. }) }
+  require events.count(event => event is :tick(_)) >= winch.settings.signal_timeout
+
+  claim last Motor.set(command) returned _ and command is :brake(_)
+
+  for done, event in events {
+    invariant winch.ticks_to_length_timeout
+      <= max(winch.settings.signal_timeout - events[..done].count(each => each is :tick(_)), 0)
+    invariant if events[..done].count(each => each is :tick(_)) >= winch.settings.signal_timeout {
+      winch.command is :brake(_) and last Motor.set(command) returned _ and command is :brake(_)
+    }
+
+    _ = play(edit winch, event)
+  }
+}
+
+// Wherever the line is, a winch at rest only moves the way that it's asked, or to relieve the cap.
+pub fn leave_rest(
+  edit winch: Winch,
+  tension: Newtons,
+  requested: Rate,
+  length: Millimeters?,
+) -> Command uses Motor {
+  require winch.command is :brake(_) | :run(0) and tension >= winch.settings.lowest_reading
+
+  claim if result is :run(rate) and rate < 0 { requested < 0 }
+  claim if result is :run(rate) and rate > 0 {
+    requested > 0 or tension > winch.settings.tension_cap
+  }
+
+  winch.step(tension, requested, length)
+}
+
+// The line is never driven past an end by more than its lengths are wrong, whatever is asked and
+// however many go missing. This follows a drum that moves as each tick commands, until a length is
+// wrong by more than the tolerance, and returns where its line is then. The start, the tolerance
+// and the result are in mm times the ticks per second.
+pub fn follow_drum(
+  settings: Settings,
+  limits: Limits,
+  start: Int,
+  tolerance: Int,
+  events: [Event],
+) -> i128 uses Motor {
+  require settings.limits == limits and tolerance >= 0
+
+  spec lowest = min(start, limits.shortest * limits.ticks_per_second - tolerance)
+  spec highest = max(start, limits.longest * limits.ticks_per_second + tolerance)
+  claim lowest <= result <= highest
+
+  var winch = Winch.new(settings), line = i128(start)
+  for event in events {
+    invariant lowest <= line <= highest and winch.settings == settings
+    invariant winch.ticks_to_length_timeout == 0 or (winch.scaled_length - line).abs() <= tolerance
+
+    if event is :tick(Tick { length: some(length), .. }) {
+      if (i128(length) * limits.ticks_per_second - line).abs() > tolerance { break }
+    }
+
+    command = play(edit winch, event)
+    if event is :tick(_) { line += command.rate() }
+  }
+
+  line
 }
