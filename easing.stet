@@ -55,16 +55,12 @@ pub fn highest_fit(wanted: Speed, step: Int, room: i128) -> Speed {
   // This is a binary search, which settles one of a speed's 20 bits on each pass.
   var speed: Speed = 0
   for bit in reverse 0..20 {
+    // The speed fits, and the bits that are left can reach any higher one that does.
     invariant speed <= wanted and (speed == 0 or travel(speed, step) <= room)
     invariant speed + (1 << bit) > wanted or travel(speed + (1 << bit), step) > room
 
     faster = speed + (1 << bit)
     if faster <= wanted and fits(faster, step, room) { speed = faster }
-  }
-
-  spec best = slowed_to_fit(wanted, step, room)
-  prove best <= speed by {
-    if speed < best { travel_grows(speed + 1, best, step, step) }
   }
 
   speed

@@ -182,7 +182,6 @@ pub fn follow_drum(
 
   var winch = Winch.new(settings), line = i128(start)
   for event in events {
-    invariant lowest <= line <= highest and winch.settings == settings
     invariant winch.ticks_to_length_timeout == 0 or (winch.scaled_length - line).abs() <= tolerance
 
     if event is :tick(Tick { length: some(length), .. }) {

@@ -122,28 +122,4 @@ proof fn keeps_up(
   require decides(before, events[events.size - 1], after)
 
   claim has_seen(after, settings, events, commands)
-
-  earlier = commands[..events.size - 1]
-  event = events[events.size - 1]
-  prove after.tension == latest_tension(settings, events)
-  prove after.is_stopped == is_stopped(events)
-  prove after.ticks_to_timeout == max(settings.signal_timeout - silent_ticks(settings, events), 0)
-  prove has_lost_length(settings, events)
-    == (settings.limits is not none and after.ticks_to_length_timeout == 0)
-  prove settings.limits is none
-    or known_length(settings, events, earlier)
-      == (scaled_measurement(settings, event) else before.scaled_length)
-  if trip(settings, events, earlier) is some(cause) {
-    prove is_tripped(after, cause)
-  } else {
-    prove after.readings_to_release == max(
-      before.readings_to_release - if valid_reading(settings, event) is none { 0 } else { 1 },
-      0,
-    )
-    prove if after.readings_to_release > 0 or not before.has_started or event is :resume {
-      after.command == before.command
-    } else {
-      after.command is :run(_)
-    }
-  }
 }

@@ -90,6 +90,7 @@ pub fn run(settings: Settings, events: [Event], edit cut_by: End?) -> List<Comma
   var winch = Winch.new(settings), commands = List<Command>()
   earlier = events[..events.size - 1]
   for done, next in earlier {
+    // The winch's fields always follow from the run so far.
     invariant commands.size == done and has_seen(winch, settings, events[..done], commands)
     invariant Motor.set.calls.map(call => call.args.command)
       == sent_commands(events[..done], commands)
