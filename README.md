@@ -2,7 +2,8 @@
 
 A Stet package that controls a kite line winch. A rig's program calls it on every control tick with
 the latest tension reading and the requested payout rate, and it sets the motor and the brake. It
-ramps the rate, caps the tension, and brakes on a gust, a lost signal or a stop.
+ramps the rate, caps the tension, and brakes on a gust, a lost signal or a stop. Given limits and the
+line's length, it also keeps to top speeds and eases to rest at either end.
 
 ## Using it
 
@@ -57,16 +58,18 @@ That prints `brake(no_signal)`, `run(100)`, `run(200)`, `run(250)` and `brake(gu
 - Tension is in newtons. Rates are in mm/s, and a negative one reels in. The numbers above are only
   an example, so choose your own for your line and tick rate.
 - Pass `none` on a tick with no new reading. An old one that's repeated looks like a live sensor.
-- The brake has four causes: `gust`, `no_signal`, `overload` and `stopped`. An overload is tension
-  above the cap while the winch is reeling in too fast to stop within the ramp limit.
+- The brake has six causes, and if several come on one tick, the first of these is reported:
+  `stopped`, `gust`, `no_signal`, `no_length`, `overload` and `end_of_line`. An overload is tension
+  above the cap while the winch is reeling in too fast to stop within the ramp limit. Only a winch
+  with limits has `no_length` and `end_of_line`.
 - A gust locks the drum, so **your rig needs a brake that slips** below the line's breaking load.
 - Readings aren't filtered, so one noise spike is a gust.
 - A new winch's first command is to brake, so to change the settings, replace the winch.
-- Unless the winch is stopped, **the brake releases by itself** after `release_readings` calm
-  readings, which are valid ones that aren't gusts. The rate then ramps from 0. For a restart by
-  hand, stop the winch whenever it goes from running to braked.
-- The package acts only when it's called, and doesn't know the line's length or the motor's top
-  speed. Your rig needs its own end stops, and a watchdog that brakes if the commands stop.
+- Unless the winch is stopped or has lost its length, **the brake releases by itself** after
+  `release_readings` calm readings, which are valid ones that aren't gusts. The rate then ramps from
+  0. For a restart by hand, stop the winch whenever it goes from running to braked.
+- The package acts only when it's called, so your rig needs a watchdog that brakes if the commands
+  stop. Without limits it doesn't know the line's length or the motor's top speed.
 - `Motor.set` can't wait. The compiler also counts any call to the host or to C as heap use, so a
   driver that makes one can't be under those two claims. It can store the command as `Drive` does,
   for your loop to send straight after the tick or the stop.
@@ -104,6 +107,54 @@ test "after the watchdog has braked, the winch waits for its crew and ramps from
 - **Replacing a stopped winch ends its stop,** since a new winch isn't stopped. If the old one's
   `is_stopped` is true, stop the new one before its first tick.
 
+### Keeping the line between its ends
+
+Give the settings `limits`, and pass `step` the measured length in whole mm, or `none` if there's no
+new one. This test rehearses a landing with `FakeDrum`, a motor whose line moves as each tick commands
+and which reports its length to the nearest mm:
+
+```stet
+import rig/kite_winch { FakeDrum, Limits }
+
+const limits = Limits {
+  shortest: 5000,        // At least 5 m of line stays out,
+  longest: 300_000,      // and at most 300 m.
+  top_reel_in: 2000,     // It never reels in faster than 2000 mm/s,
+  top_payout: 4000,      // or pays out faster than 4000.
+  slowing: 50,           // Near an end it sheds 50 mm/s per tick.
+  ticks_per_second: 50,  // This is how often the rig calls `step`.
+}
+
+test "a landing from 200 m eases to rest at 5 m"
+  with Motor = FakeDrum.new(200_000, limits.ticks_per_second) {
+  var winch = Winch.new(Settings { ..settings, limits })
+  for tick in 0..6000 {
+    command = winch.step(500, -3000, Motor.length())
+    expect tick == 0 or (command is :run(rate) and rate >= -2000)
+    expect Motor.length() >= 5000
+  }
+
+  expect winch.command == :run(0) and winch.cut_by == :shortest and Motor.length() == 5000
+}
+```
+
+The winch cuts its aim, which is the request or the relief rate, to the top speed. It then cuts it to
+the highest speed that the slowing can shed by the end that it's heading for, and ramps toward that.
+If even the ramp couldn't stop the line there, it brakes with `end_of_line`, and holds as it does for
+an overload. So at or past an end it rests at `run(0)`, and moves away when it's asked to.
+
+- **The cap can't be relieved at the longest length,** since there's no line left to pay out.
+- **A frozen length is trusted,** as any other number is, so **your rig still needs an end switch.**
+- **Keep the slowing to half the ramp limit or less,** lest rounding or lag trip the brake. A high tick
+  rate or a late length can need much less, so rehearse your own numbers. At 200 ticks per second, the
+  landing above would brake in its last millimeter.
+- On a tick with no length, the winch reckons from the last one and its ticks' commands since. It
+  brakes with `no_length` before the first length, and `signal_timeout` ticks after the last. Each
+  such tick starts the hold again. A stopped winch still takes in its lengths.
+- `winch.cut_by` is `:shortest` or `:longest` if that end cut the latest tick's aim further than the
+  top speed did. Otherwise, and while the brake is on, it's `none`.
+- A winch without limits ignores lengths.
+
 ## Testing a rig
 
 Your tests can import fakes from the package. A recording has a word for each tick, which is whole
@@ -130,6 +181,7 @@ test "my tick rides out two missing readings, and brakes on the third"
 
 `sample_gust` and `sample_dropouts` are made up. Load a recording of your own with
 `const storm: Str = embed "storm.txt"`. `FakeMotor` counts each call of `stop` as a tick.
+A recording has no lengths, so give `replay` settings without limits, or the winch stays braked.
 
 ## What's proved
 

@@ -18,8 +18,10 @@ example() {
 }
 
 example 1 > src/main.stet
-{ example 3; echo; example 2; } > src/main.tests
+{ example 4; echo; example 2; } > src/main.tests
 stet prove
+stet test
+example 3 > src/main.tests
 stet test
 stet run src/main.stet > printed
 printf '%s\n' 'brake(no_signal)' 'run(100)' 'run(200)' 'run(250)' 'brake(gust)' | diff - printed
