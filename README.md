@@ -185,22 +185,28 @@ A recording has no lengths, so give `replay` settings without limits, or the win
 
 ## What's proved
 
-For all settings, readings and requests, and any number of ticks, stops and resumes in any order,
-these hold of the commands that the motor gets ([proved.stet](proved.stet)):
+For all settings, with limits or without, all readings, lengths and requests, and any number of ticks,
+stops and resumes in any order, these hold of the commands that the motor gets
+([proved.stet](proved.stet)):
 
 - From a stop until the next resume, every command is `brake(stopped)`.
 - The commanded rate changes by at most the ramp limit per tick, unless the command is to brake.
 - The winch is never told to reel in while the latest valid reading is above the cap.
+- It's never told to exceed a top speed.
+- It's never told to run toward an end faster than its ramp could stop it there, by the last length and
+  its ticks' commands since.
 - The brake is commanded on the tick that measures a gust, and `signal_timeout` ticks after the last
-  valid reading. Only those, an overload and a stop brake a running winch.
+  valid reading. With limits, it's also on before the first length, and that long after the last. Only
+  those, an overload, the end of the line and a stop brake a running winch.
 - Whatever its cause, the brake stays on until there have been `release_readings` calm readings since
   anything last called for it, which a stop does until it's resumed. It releases on that very reading,
   or a tick later if that came on the winch's first tick.
-- The reported cause is the latest thing that called for the brake. If two do on one tick, a stop is
-  reported over the rest, and a gust over an overload. A new winch reports `no_signal` until something
-  else does.
-- A running winch gets as near to the request as the ramp allows. Above the cap it aims for the relief
-  rate, if that's higher.
+- The reported cause is the latest thing that called for the brake. If several do on one tick, it's
+  the first in the order above. A new winch reports `no_signal` until something else does.
+- A running winch gets as near to its aim as the ramp allows. That's the request, or above the cap the
+  relief rate if that's higher. With limits, the aim is cut to the top speed, and then to the highest
+  whole speed that the slowing can shed by the end. `cut_by` names that end just when the second cut
+  lowers the speed, and is `none` while the brake is on.
 
 Whatever has happened before, and without relying on those rules ([harms.stet](harms.stet)):
 
@@ -208,27 +214,36 @@ Whatever has happened before, and without relying on those rules ([harms.stet](h
 - A new winch's first command is to brake.
 - A stopped winch is never told to run until it's resumed.
 - No request, stop or resume keeps the winch running once its sensor has been silent for
-  `signal_timeout` ticks.
+  `signal_timeout` ticks, or once a winch with limits has had no length for that long.
+- If a new winch's line moves just as each tick commands, it's never driven further past an end than
+  its lengths are wrong, however many go missing. A line that starts further past an end than that
+  gets no further.
+- Wherever the line is, a valid reading only moves a winch from rest the way that it's asked, or to pay
+  out above the cap.
 - After a reading above `gust_tension`, no stops or resumes get the winch to run in fewer than
   `release_readings` ticks.
 - Unless the winch is stopped, the brake never sticks. The winch is running after
-  `release_readings` + 1 ticks of one steady, valid reading that isn't above `gust_tension`.
+  `release_readings` + 1 ticks of one steady, valid reading that isn't above `gust_tension`, and of one
+  steady length if it has limits. If the lengths jump about, it runs on at least one of those ticks.
+  Running includes resting at `run(0)`.
 
 Each `step` gives the motor exactly one command, which is the one that it returns, and
 `Command.rate` gives that command's rate, or 0 for the brake. Each `stop` gives it exactly one too.
 A `resume` gives it none, and changes nothing unless the winch is stopped. The package's own code in
-those three never allocates or frees memory, never panics and always ends. All settings that are in
-range are accepted, and no others can exist. When the demo returns, its last command was
+those three never allocates or frees memory, never panics and always ends. Deciding a tick's command
+takes at most 30 steps at any limits, where a step is about one pass of a loop. All settings that are
+in range are accepted, and no others can exist. When the demo returns, its last command was
 `brake(stopped)`.
 
-Apart from `step`, a public method that edits a winch can't change its latest tension or its timeout,
-and can change its command or its hold only by stopping it. No such method changes its settings, and
-only `resume` ends a stop. That goes for any that's added later too.
+Apart from `step`, a public method that edits a winch can't change its latest tension, its length or
+their timeouts, and can change its command, `cut_by` or its hold only by stopping it. No such method
+changes its settings, and only `resume` ends a stop. That goes for any that's added later too.
 
 ### Where the proofs stop
 
-- They end at `Motor.set`. They don't cover your driver, your tick rate, whether the sensor tells the
+- They end at `Motor.set`. They don't cover your driver, your tick rate, whether the sensors tell the
   truth, or how fast the real brake bites.
+- They take each tick to move the line by its whole command, even if it's late or a stop cuts it short.
 - They count ticks, and not time. A loop that runs late ticks back to back rushes the ramp and the
   hold, so drop the missed ones, as the demo does.
 - They take the winch to be all that commands the motor, and a stop to last only as long as its winch.
@@ -245,11 +260,14 @@ only `resume` ends a stop. That goes for any that's added later too.
 Settings are checked whenever they're built or changed, and ones that are out of range panic there. A
 constant that's out of range doesn't compile. `ramp_limit`, `signal_timeout` and `release_readings`
 are at least 1, `relief_rate` and `gust_rise` are at least 0, and
-`lowest_reading <= tension_cap <= gust_tension`.
+`lowest_reading <= tension_cap <= gust_tension`. In the limits,
+`0 <= shortest <= longest <= 100_000_000`, the top speeds are from 1 to 1,000,000, `slowing` is from 1
+to `ramp_limit`, and `ticks_per_second` is from 1 to 10,000.
 
 ### Only tested
 
 - The fakes, and reading a recording.
+- That a landing gets all the way to its end, and whether rounding trips the brake on the way.
 - That the compiler refuses a program that copies a `Winch`, builds one without `Winch.new` or sets
   its fields, and one whose driver allocates under those two claims.
 - That the proofs refuse the harmful methods in [test/later_methods.sh](test/later_methods.sh).
