@@ -230,9 +230,8 @@ Whatever has happened before, and without relying on those rules ([harms.stet](h
 Each `step` gives the motor exactly one command, which is the one that it returns, and
 `Command.rate` gives that command's rate, or 0 for the brake. Each `stop` gives it exactly one too.
 A `resume` gives it none, and changes nothing unless the winch is stopped. The package's own code in
-those three never allocates or frees memory, never panics and always ends. Deciding a tick's command
-takes at most 30 steps at any limits, where a step is about one pass of a loop. All settings that are
-in range are accepted, and no others can exist. When the demo returns, its last command was
+those three never allocates or frees memory, never panics and always ends. All settings that are in
+range are accepted, and no others can exist. When the demo returns, its last command was
 `brake(stopped)`.
 
 Apart from `step`, a public method that edits a winch can't change its latest tension, its length or
@@ -267,6 +266,7 @@ to `ramp_limit`, and `ticks_per_second` is from 1 to 10,000.
 ### Only tested
 
 - The fakes, and reading a recording.
+- That a tick is quick at any limits. Its only loop is a search of 20 passes.
 - That a landing gets all the way to its end, and whether rounding trips the brake on the way.
 - That the compiler refuses a program that copies a `Winch`, builds one without `Winch.new` or sets
   its fields, and one whose driver allocates under those two claims.

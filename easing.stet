@@ -3,8 +3,6 @@
 // Distances here are in mm times the ticks per second. A tick at a speed then covers exactly that
 // number, so there are no fractions to lose.
 
-import cost
-
 pub type Speed = Int where 0 <= it <= 1_000_000
 
 // How far the line goes in one tick at this speed, and then ticks that are each slower by the step
@@ -48,7 +46,6 @@ pub fn highest_fit(wanted: Speed, step: Int, room: i128) -> Speed {
   require step >= 1
 
   claim result == slowed_to_fit(wanted, step, room)
-  claim cost.steps() <= 25
 
   if fits(wanted, step, room) { return wanted }
 

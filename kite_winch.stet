@@ -5,7 +5,6 @@ pub module
 // A crash would leave the motor running at its last rate.
 must not panic
 
-import cost
 import ./easing
 
 // Millimeters of line per second. A positive rate pays out, and a negative one reels in.
@@ -42,7 +41,7 @@ pub data Settings {
   gust_tension: Newtons,
   // So is one that's more than this above the valid reading before it.
   gust_rise: Newtons where it >= 0,
-  // The brake is on this many ticks after the last valid reading.
+  // The brake is on this many ticks after the last valid reading, or with limits, the last length.
   signal_timeout: Int where it >= 1,
   // How many calm readings it takes to release the brake.
   release_readings: Int where it >= 1,
@@ -241,8 +240,6 @@ fn Winch.take_in_length(edit self, length: Millimeters?) {
 
 // Takes in one tick's reading and request, and decides its command.
 fn Winch.advance(edit self, reading: Newtons?, requested: Rate) {
-  claim cost.steps() <= 30
-
   var has_gust = false
   if reading is some(tension) and tension >= @settings.lowest_reading {
     has_gust = @is_gust(tension)

@@ -201,3 +201,20 @@ test "at ends that are equal, the line goes neither way" {
   var winch = Winch.new(Settings { ..usual, limits: Limits { ..limits, shortest: 9000 } })
   expect feed(edit winch, [9000, 9000], each(-1000, 1000)) == [first, :run(0)]
 }
+
+// Trying each speed, or adding up each tick of the slowing, would take far too long to pass.
+test "ticks are quick at the widest limits, with the least slowing" {
+  widest = Limits {
+    shortest: 0,
+    longest: 100_000_000,
+    top_reel_in: 1_000_000,
+    top_payout: 1_000_000,
+    slowing: 1,
+    ticks_per_second: 10_000,
+  }
+
+  // The speeds from 499,999 down to 1 take 12,499,975 mm.
+  var winch = Winch.new(Settings { ..usual, ramp_limit: Int.max_value(), limits: widest })
+  commands = feed(edit winch, List.filled(100_000, some(12_499_975)), Int.min_value())
+  expect commands[1..].all(command => command == :run(-499_999))
+}
