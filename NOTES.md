@@ -1,11 +1,7 @@
 # Notes
 
 ## Open questions
-- **Should the easing leave a margin for rounding?** It has none, as the owner asked, and a slowing of
-  half the ramp limit doesn't always make up for that. At 200 ticks per second, with a ramp limit of
-  100 and a slowing of 50, the last millimeter allows 116 mm/s. When the length rounds to the end, the
-  ramp can't shed that, so the landing ends with `brake(end_of_line)` and not with easing. A length
-  that's a tick late can do the same at 10 or 50 ticks per second.
+None.
 
 ## Rules that must always hold
 1. The winch never jerks the line: its rate changes by at most the ramp limit per tick, unless it
@@ -15,7 +11,8 @@
 4. The winch never runs blind for long: the brake is on within a fixed number of ticks of the last
    valid reading.
 5. The brake stays on until the line has been calm. Unless I've stopped the winch, or it has limits
-   and no length, it stays on no longer. Otherwise the winch does as I ask, as far as its limits allow.
+   and no length, it stays on no longer. Otherwise the winch does as I ask, as far as its limits and its
+   soft cap allow.
 6. Braking never waits for memory: a tick, a stop or a resume doesn't allocate or free any, and
    doesn't crash. A tick is quick at any limits.
 7. The reported cause of a brake is what really happened.
@@ -29,7 +26,11 @@
     length that it knows.
 13. It's never told to exceed a top speed.
 14. Being past an end never moves the winch by itself.
-15. Every rule here holds with limits too.
+15. Every rule here holds with limits too, and with a soft cap.
+16. The soft cap's share of a reel-in is never more than the whole speed, and never turns a reel-in
+    into a payout.
+17. A higher tension never gives a larger share.
+18. A winch without a soft cap answers exactly as it did before there was such a setting.
 
 ## Other rules
 - Through a dropout that's shorter than the timeout, the last valid reading stands, and the winch
@@ -47,6 +48,9 @@
 - A tick with no length can still be calm, until the length times out.
 - The reckoned length counts a tick's whole move, even if a stop cuts that tick short.
 - An end only cuts an aim that heads for it, so an aim of 0 is cut by neither.
+- Easing to an end leaves no margin for rounding.
+- The soft cap's share is what the winch ramps toward, so after a sharp rise in tension it reels in
+  faster than its share until the ramp has caught up.
 - The fake drum rounds half a millimeter up.
 - The fake motor counts a stop of a running winch as a trip.
 - After its recording ends, the fake sensor gives no readings.
