@@ -49,9 +49,12 @@ pub data Settings {
   lowest_reading: Newtons = 0,
   // Without these, the winch has no ends and no top speeds.
   limits: Limits? = none,
+  // Above this tension a reel-in gets a share of its speed, which falls evenly to 0 at the cap.
+  soft_cap: Newtons? = none,
 }
   where lowest_reading <= tension_cap <= gust_tension,
-    if limits is some(given) { given.slowing <= ramp_limit }
+    if limits is some(given) { given.slowing <= ramp_limit },
+    if soft_cap is some(given) { lowest_reading <= given <= tension_cap }
 
 // Why the brake is on. An overload is tension above the cap while the winch is reeling in too fast
 // to stop within the ramp limit. The cause is `end_of_line` if the ramp couldn't stop the line by
@@ -93,7 +96,8 @@ pub unique type Winch {
   // mm times the ticks per second, so that no fraction is lost. It's 0 until there has been a
   // length.
   pub readonly scaled_length: i128,
-  // The end, if either, that cut the latest tick's aim further than the top speed did.
+  // The end, if either, that cut the latest tick's aim further than the top speed and the soft cap
+  // did.
   pub readonly cut_by: End?,
   // How many more ticks without a length it takes to lose that. Without limits, it stays at 0.
   pub readonly ticks_to_length_timeout: Int where it >= 0,
@@ -263,7 +267,7 @@ fn Winch.advance(edit self, reading: Newtons?, requested: Rate) {
   }
 }
 
-// Ramps toward the request, as far as the cap and the limits allow. It brakes if the ramp would
+// Ramps toward the request, as far as the caps and the limits allow. It brakes if the ramp would
 // still be reeling in above the cap, or couldn't stop by an end, since only the brake may stop the
 // drum any faster.
 fn Winch.follow(edit self, requested: Rate) {
@@ -284,17 +288,30 @@ fn Winch.follow(edit self, requested: Rate) {
   }
 }
 
-// The rate to ramp toward, and the end that cut it further than the top speed did, if either.
+// The rate to ramp toward, and the end that cut it further than the top speed and the soft cap did,
+// if either.
 data Aim { rate: Rate, cut_by: End? = none }
 
-// Cuts a target to the top speed, and then to what the slowing can shed before the end.
+// Cuts a target to the top speed, then to the soft cap's share of that, and then to what the
+// slowing can shed before the end.
 fn Winch.aim_for(self, target: Rate) -> Aim {
-  limits = @settings.limits else return Aim { rate: target }
-  capped = target.clamp(-limits.top_reel_in, limits.top_payout)
-  end = end_ahead(capped)
-  speed = easing.highest_fit(capped.abs(), limits.slowing, @room(limits, end))
-  if speed == capped.abs() { return Aim { rate: capped } }
-  Aim { rate: if capped < 0 { -speed } else { speed }, cut_by: end }
+  limits = @settings.limits else return Aim { rate: @share_of(target) }
+  share = @share_of(target.clamp(-limits.top_reel_in, limits.top_payout))
+  end = end_ahead(share)
+  speed = easing.highest_fit(share.abs(), limits.slowing, @room(limits, end))
+  if speed == share.abs() { return Aim { rate: share } }
+  Aim { rate: if share < 0 { -speed } else { speed }, cut_by: end }
+}
+
+// How much of a rate the soft cap leaves. That's all of it, unless it reels in between the caps.
+fn Winch.share_of(self, rate: Rate) -> Rate {
+  soft_cap = @settings.soft_cap else return rate
+  tension = @tension else return rate
+  cap = i128(@settings.tension_cap)
+  if rate >= 0 or tension <= soft_cap or tension > cap { return rate }
+
+  // Division rounds toward 0, so the speed rounds down.
+  Rate(rate * (cap - tension) / (cap - soft_cap))
 }
 
 // Whether the ramp could bring this rate to rest by the end that it's heading for.

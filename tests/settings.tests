@@ -48,6 +48,30 @@ test "changing the cap afterward panics too, if that puts it out of range" {
   }) fails tasks.StopReport { reason: :panic, .. }
 }
 
+const wide = Settings { ..tightest, lowest_reading: -20 }
+
+fn with_soft_cap(soft_cap: Int) -> Settings { Settings { ..wide, soft_cap } }
+
+test "a soft cap may be the lowest reading or the cap, and panics just past either" {
+  sim.allow_panics(1)
+  (edge, outward) = each((-20, -1), (900, 1))
+  expect with_soft_cap(edge).soft_cap == edge
+  expect tasks.isolated(() => with_soft_cap(edge + outward)) fails tasks.StopReport {
+    reason: :panic,
+    ..,
+  }
+}
+
+test "moving the cap or the lowest reading past the soft cap panics too" {
+  sim.allow_panics(1)
+  moves_cap = each(false, true)
+  expect tasks.isolated(() => {
+    var settings = with_soft_cap(700)
+    if moves_cap { settings.tension_cap = 699 } else { settings.lowest_reading = 701 }
+    settings
+  }) fails tasks.StopReport { reason: :panic, .. }
+}
+
 const least = Limits {
   shortest: 0,
   longest: 0,

@@ -1,0 +1,130 @@
+// Runs a winch that has a soft cap.
+
+import kite_winch { Command, FakeMotor, Limits, Motor, Settings, Winch }
+
+with Motor = FakeMotor {}
+
+const usual = Settings {
+  ramp_limit: 100,
+  tension_cap: 900,
+  relief_rate: 150,
+  gust_tension: 1500,
+  gust_rise: 600,
+  signal_timeout: 3,
+  release_readings: 2,
+  lowest_reading: -20,
+  soft_cap: 700,
+}
+
+const limits = Limits {
+  shortest: 1000,
+  longest: 9000,
+  top_reel_in: 300,
+  top_payout: 400,
+  slowing: 50,
+  ticks_per_second: 10,
+}
+
+// What a new winch commands on its first tick.
+const first: Command = :brake(:no_signal)
+
+// Runs a tick for each reading, and returns the commands.
+fn feed(edit winch: Winch, readings: List<Int?>, requested: Int) -> List<Command> {
+  readings.map(reading => winch.step(reading, requested))
+}
+
+// Returns a new winch that has reached its full speed of 400 mm/s, with 700 N on its line.
+fn reeling_in(settings: Settings) -> Winch {
+  var winch = Winch.new(settings)
+  expect feed(edit winch, List.filled(5, some(700)), -400).last() == :run(-400)
+  winch
+}
+
+test "as the line loads up, a reel-in slows to rest at the cap, and is relieved above it" {
+  var winch = reeling_in(usual)
+  expect feed(edit winch, [750, 800, 850, 900, 901, 901], -400)
+    == [:run(-300), :run(-200), :run(-100), :run(0), :run(100), :run(150)]
+}
+
+test "without a soft cap, the same line ends in an overload" {
+  var winch = reeling_in(Settings { ..usual, soft_cap: none })
+  expect feed(edit winch, [750, 800, 850, 900, 901, 901], -400)
+    == [:run(-400), :run(-400), :run(-400), :run(-400), :brake(:overload), :brake(:overload)]
+}
+
+test "as the line eases, the reel-in gets back its whole speed and no more" {
+  var winch = Winch.new(usual)
+  expect feed(edit winch, [850, 850, 800, 750, 700, 500], -400)
+    == [first, :run(-100), :run(-200), :run(-300), :run(-400), :run(-400)]
+}
+
+test "the share is rounded down to a whole speed" {
+  var winch = Winch.new(usual)
+  expect feed(edit winch, [800, 800, 701, 899], -99) == [first, :run(-49), :run(-98), :run(0)]
+
+  winch = Winch.new(usual)
+  expect feed(edit winch, [899, 899], -200) == [first, :run(-1)]
+}
+
+test "a payout keeps its whole speed" {
+  var winch = Winch.new(usual)
+  expect feed(edit winch, [850, 850, 850, 850], 250) == [first, :run(100), :run(200), :run(250)]
+}
+
+test "through a dropout, the last valid reading sets the share" {
+  var winch = Winch.new(usual)
+  expect feed(edit winch, [800, 800, none, -21, none], -200)
+    == [first, :run(-100), :run(-100), :run(-100), :brake(:no_signal)]
+}
+
+test "the share is of the top speed, and an end only cuts the aim if it cuts the share" {
+  var winch = Winch.new(Settings { ..usual, limits })
+  commands = [(700, 5000), (700, 5000), (700, 5000), (800, 5000), (800, 1030)].map(
+    ((tension, length)) => {
+      command = winch.step(tension, -3000, length)
+      expect winch.cut_by is none
+      command
+    }
+  )
+
+  expect commands == [first, :run(-100), :run(-200), :run(-150), :run(-150)]
+  expect winch.step(800, -3000, 1015) == :run(-100) and winch.cut_by == :shortest
+}
+
+test "at the cap no end cuts the aim, even with the line at its shortest" {
+  var winch = Winch.new(Settings { ..usual, limits })
+  _ = winch.step(900, -3000, 1000)
+  expect winch.step(900, -3000, 1000) == :run(0) and winch.cut_by is none
+  expect winch.step(899, -3000, 1000) == :run(0) and winch.cut_by == :shortest
+}
+
+test "a soft cap that's equal to the cap has no effect" {
+  var winch = Winch.new(Settings { ..usual, soft_cap: 900 })
+  expect feed(edit winch, [900, 900, 900, 901], -100) == [first, :run(-100), :run(-100), :run(0)]
+}
+
+test "a soft cap may be as low as the lowest reading" {
+  var winch = Winch.new(Settings { ..usual, soft_cap: -20 })
+  expect feed(edit winch, [440, 440], -100) == [first, :run(-50)]
+}
+
+test "a sharp rise is ramped toward its share, and can still end in an overload" {
+  var winch = reeling_in(usual)
+  expect feed(edit winch, [900, 900, 901], -400) == [:run(-300), :run(-200), :brake(:overload)]
+}
+
+test "the share is exact for the fastest request, with the caps as far apart as they can be" {
+  (lowest, highest) = (Int.min_value(), Int.max_value())
+  (tension, share) =
+    each((lowest + 1, -highest), (-1, -(1 << 62)), (highest - 2, -1), (highest - 1, 0))
+  var winch = Winch.new(Settings {
+    ..usual,
+    ramp_limit: highest,
+    lowest_reading: lowest,
+    soft_cap: lowest,
+    tension_cap: highest,
+    gust_tension: highest,
+  })
+
+  expect feed(edit winch, [tension, tension], lowest) == [first, :run(share)]
+}
