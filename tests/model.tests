@@ -66,11 +66,25 @@ fn Model.fits(self, limits: Limits, rate: Int, step: Int) -> Bool {
   }
 }
 
+// Slows a reel-in by one at a time, until it's within its share. That takes no division.
+fn Model.share(self, rate: Int) -> Int {
+  soft_cap = @settings.soft_cap else return rate
+  tension = @valid_readings_from(0).last() else return rate
+  cap = @settings.tension_cap
+  var share = rate
+  if rate < 0 and soft_cap < tension <= cap {
+    while -share * (cap - soft_cap) > -rate * (cap - tension) { share += 1 }
+  }
+
+  share
+}
+
 // Returns the aim, and the end that cut it.
 fn Model.aim(self, wanted: Int) -> (Int, End?) {
-  limits = @settings.limits else return (wanted, none)
+  limits = @settings.limits else return (@share(wanted), none)
   var aim = wanted, cut_by: End? = none
   while aim > limits.top_payout or -aim > limits.top_reel_in { aim -= aim.sign() }
+  aim = @share(aim)
   while not @fits(limits, aim, limits.slowing) {
     cut_by = if aim > 0 { End.longest } else { End.shortest }
     aim -= aim.sign()
@@ -146,7 +160,12 @@ fn range_of(low: Int, high: Int) -> List<Int> { List.filled_by(high - low + 1, i
 
 data Tuning { ramp_limit: Few, signal_timeout: Few, release_readings: Few }
 
-fn expect_model_commands(actions: [Action], tuning: Tuning, limits: Limits? = none) {
+fn expect_model_commands(
+  actions: [Action],
+  tuning: Tuning,
+  limits: Limits? = none,
+  soft_cap: Int? = none,
+) {
   settings = Settings {
     ramp_limit: tuning.ramp_limit,
     tension_cap: 3,
@@ -157,6 +176,7 @@ fn expect_model_commands(actions: [Action], tuning: Tuning, limits: Limits? = no
     release_readings: tuning.release_readings,
     lowest_reading: -1,
     limits,
+    soft_cap,
   }
 
   var winch = Winch.new(settings), model = Model { settings }, expected = List<Command>()
@@ -242,4 +262,28 @@ test "it gets them while it runs between the ends" (seed: u64, tuning: Tuning, l
   })
 
   expect_model_commands(actions, tuning, line.limits(tuning))
+}
+
+type SoftCap = Int where -1 <= it <= 3
+
+test "it gets them with a soft cap too" (
+  actions: List<Action>,
+  tuning: Tuning,
+  line: Line?,
+  soft_cap: SoftCap,
+) {
+  expect_model_commands(actions, tuning, line.map(given => given.limits(tuning)), soft_cap)
+}
+
+// These are long too, and mostly reel in with the tension near the caps.
+test "it gets them while it eases off" (seed: u64, tuning: Tuning, line: Line?, soft_cap: SoftCap) {
+  var rng = random.new(seed)
+  actions = List.filled_by(40, _ => Action.ticks(Stretch {
+    reading: if rng.below(10) == 0 { none } else { some(rng.below(6) - 1) },
+    requested: rng.below(9) - 6,
+    length: if rng.below(5) == 0 { none } else { some(rng.below(11) - 1) },
+    ticks: rng.below(3) + 1,
+  }))
+
+  expect_model_commands(actions, tuning, line.map(given => given.limits(tuning)), soft_cap)
 }
