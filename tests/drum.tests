@@ -99,3 +99,31 @@ test "the longest line lands from the highest speed" {
   expect rows.any(row => row.command == :run(-1_000_000))
   expect rows.last() == Row { command: :run(0), length: 0 }
 }
+
+// Reels in from 100 m for five minutes, in a wind that pulls with the given tension. Each 4 mm/s of
+// reeling in adds a newton.
+fn land_in_wind(settings: Settings, wind: Int) -> List<Row> {
+  var winch = Winch.new(settings), rows = List<Row>()
+  with Motor = FakeDrum.new(100_000, limits.ticks_per_second) {
+    for _ in 0..15_000 {
+      command = winch.step(wind - winch.command.rate() / 4, -3000, Motor.length())
+      rows.push(Row { command, length: Motor.length() })
+    }
+  }
+
+  rows
+}
+
+test "a soft cap lands a kite without the brake, in a wind that otherwise keeps tripping it" {
+  expect land_in_wind(usual, 750).count(row => row.command == :brake(:overload)) > 1000
+
+  rows = land_in_wind(Settings { ..usual, soft_cap: 700 }, 750)
+  expect rows[1..].all(row => row.command is :run(rate) and rate <= 0)
+  expect rows.last() == Row { command: :run(0), length: 5000 }
+}
+
+test "a wind that holds the line near the cap makes for a slow landing" {
+  rows = land_in_wind(Settings { ..usual, soft_cap: 700 }, 880)
+  expect rows[1..].all(row => row.command is :run(rate) and rate <= 0)
+  expect rows.last()?.length == 85_000
+}
