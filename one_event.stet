@@ -62,8 +62,8 @@ spec fn decides(before: Winch, event: Event, after: Winch) -> Bool {
   length = scaled_measurement(settings, event) else before.scaled_length
   is_over_cap = after.tension is some(n) and n > settings.tension_cap
   wanted = if is_over_cap { max(tick.requested, settings.relief_rate) } else { tick.requested }
-  capped = within_top_speed(settings, wanted)
-  aim = eased(settings, length, capped)
+  share = share_at(settings, after.tension, within_top_speed(settings, wanted))
+  aim = eased(settings, length, share)
   rate_before = rate_of(before.command)
   rate = max(rate_before - settings.ramp_limit, min(aim, rate_before + settings.ramp_limit))
   if is_over_cap and rate_before < -settings.ramp_limit { return is_tripped(after, :overload) }
@@ -75,8 +75,8 @@ spec fn decides(before: Winch, event: Event, after: Winch) -> Bool {
     and sent == rate
     and (rate >= 0 or not is_over_cap)
     and after.readings_to_release == 0
-    and (after.cut_by == :shortest) == (aim > capped)
-    and (after.cut_by == :longest) == (aim < capped)
+    and (after.cut_by == :shortest) == (aim > share)
+    and (after.cut_by == :longest) == (aim < share)
 }
 
 spec fn is_tripped(winch: Winch, cause: Cause) -> Bool {

@@ -74,15 +74,16 @@ pub fn run(settings: Settings, events: [Event], edit cut_by: End?) -> List<Comma
   // The cause that's reported is the latest thing that called for the brake.
   claim if command is :brake(cause) { cause == latest_trip(settings, events, result) }
 
-  // A running winch gets as near to the request, or to the relief rate, as its limits and the ramp
-  // allow. It reports an end only if that cut the aim further than the top speed did.
+  // A running winch gets as near to the request, or to the relief rate, as its limits, its soft cap
+  // and the ramp allow. It reports an end only if that cut the aim further than both the top speed
+  // and the soft cap did.
   claim if event is :tick(tick) and not is_braked {
     wanted = if is_over_cap { max(tick.requested, settings.relief_rate) } else { tick.requested }
-    capped = within_top_speed(settings, wanted)
-    aim = eased(settings, length, capped)
+    share = share_at(settings, latest_tension(settings, events), within_top_speed(settings, wanted))
+    aim = eased(settings, length, share)
     rate == max(rate_before - settings.ramp_limit, min(aim, rate_before + settings.ramp_limit))
-      and (cut_by == :shortest) == (aim > capped)
-      and (cut_by == :longest) == (aim < capped)
+      and (cut_by == :shortest) == (aim > share)
+      and (cut_by == :longest) == (aim < share)
   }
 
   claim if is_braked { cut_by is none }
@@ -142,6 +143,10 @@ pub proof fn settings_are_in_range(settings: Settings) {
       and 1 <= limits.slowing <= settings.ramp_limit
       and 1 <= limits.ticks_per_second <= 10_000
   }
+
+  claim if settings.soft_cap is some(soft_cap) {
+    settings.lowest_reading <= soft_cap <= settings.tension_cap
+  }
 }
 
 // All other settings are accepted, so the claims about a run leave none of them out.
@@ -191,6 +196,15 @@ pub fn start_winch_with_limits(
 
   limits = Limits { shortest, longest, top_reel_in, top_payout, slowing, ticks_per_second }
   Winch.new(Settings { ..settings, limits })
+}
+
+// And so are all other soft caps.
+pub fn start_winch_with_soft_cap(settings: Settings, soft_cap: Int) -> Winch {
+  require settings.lowest_reading <= soft_cap <= settings.tension_cap
+
+  claim never panics
+
+  Winch.new(Settings { ..settings, soft_cap })
 }
 
 // Nothing depends on the motor's rate before a run, since the first tick brakes.
@@ -307,6 +321,19 @@ spec fn within_top_speed(settings: Settings, rate: Int) -> Int {
   max(-limits.top_reel_in, min(rate, limits.top_payout))
 }
 
+// Between the soft cap and the cap, a reel-in gets only a share of its speed, rounded down.
+spec fn share_at(settings: Settings, tension: Newtons?, rate: Int) -> Int {
+  cap = settings.tension_cap
+  if rate < 0
+      and settings.soft_cap is some(soft_cap)
+      and tension is some(n)
+      and soft_cap < n <= cap {
+    -(rate.abs() * (cap - n) / (cap - soft_cap))
+  } else {
+    rate
+  }
+}
+
 spec fn eased(settings: Settings, length: Int, rate: Int) -> Int {
   limits = settings.limits else return rate
   speed = easing.slowed_to_fit(rate.abs(), limits.slowing, room_ahead(limits, length, rate))
@@ -323,7 +350,8 @@ spec fn overruns(settings: Settings, events: [Event], earlier: [Command]) -> Boo
   length = known_length(settings, events, earlier)
   is_over_cap = latest_tension(settings, events) is some(n) and n > settings.tension_cap
   wanted = if is_over_cap { max(tick.requested, settings.relief_rate) } else { tick.requested }
-  aim = eased(settings, length, within_top_speed(settings, wanted))
+  share = share_at(settings, latest_tension(settings, events), within_top_speed(settings, wanted))
+  aim = eased(settings, length, share)
   rate = max(before - settings.ramp_limit, min(aim, before + settings.ramp_limit))
   before != 0 and not can_stop(settings, length, rate)
 }
