@@ -163,6 +163,42 @@ pub fn leave_rest(
   winch.step(tension, requested, length)
 }
 
+// Up to the cap, no soft cap makes a reel-in faster than was asked, or turns it into a payout. The
+// rate stays between the request and rest, once the ramp has brought it there.
+pub fn reel_in(
+  edit winch: Winch,
+  tension: Newtons,
+  requested: Rate,
+  length: Millimeters?,
+) -> Command uses Motor {
+  require winch.settings.lowest_reading <= tension <= winch.settings.tension_cap
+  require requested <= 0
+
+  claim if result is :run(rate) {
+    min(requested, old winch.command.rate()) <= rate <= max(0, old winch.command.rate())
+  }
+
+  winch.step(tension, requested, length)
+}
+
+// A higher tension never makes a winch reel in faster. This gives two winches that are in the same
+// state the same tick, but for its reading, and returns their commands.
+pub fn pull_harder(
+  edit slack: Winch,
+  edit taut: Winch,
+  low: Newtons,
+  high: Newtons,
+  requested: Rate,
+  length: Millimeters?,
+) -> (Command, Command) uses Motor {
+  proved require identical(slack, taut)
+  require slack.settings.lowest_reading <= low <= high
+
+  claim if result is (:run(slack_rate), :run(taut_rate)) { taut_rate >= slack_rate }
+
+  (slack.step(low, requested, length), taut.step(high, requested, length))
+}
+
 // The line is never driven past an end by more than its lengths are wrong, whatever is asked and
 // however many go missing. This follows a drum that moves as each tick commands, until a length is
 // wrong by more than the tolerance, and returns where its line is then. The start, the tolerance
