@@ -49,8 +49,6 @@ None.
 - The reckoned length counts a tick's whole move, even if a stop cuts that tick short.
 - An end only cuts an aim that heads for it, so an aim of 0 is cut by neither.
 - Easing to an end leaves no margin for rounding.
-- The soft cap's share is what the winch ramps toward, so after a sharp rise in tension it reels in
-  faster than its share until the ramp has caught up.
 - The fake drum rounds half a millimeter up.
 - The fake motor counts a stop of a running winch as a trip.
 - After its recording ends, the fake sensor gives no readings.

@@ -3,7 +3,8 @@
 A Stet package that controls a kite line winch. A rig's program calls it on every control tick with
 the latest tension reading and the requested payout rate, and it sets the motor and the brake. It
 ramps the rate, caps the tension, and brakes on a gust, a lost signal or a stop. Given limits and the
-line's length, it also keeps to top speeds and eases to rest at either end.
+line's length, it also keeps to top speeds and eases to rest at either end. Given a soft cap, it eases
+off a reel-in as the line loads up.
 
 ## Using it
 
@@ -138,10 +139,11 @@ test "a landing from 200 m eases to rest at 5 m"
 }
 ```
 
-The winch cuts its aim, which is the request or the relief rate, to the top speed. It then cuts it to
-the highest speed that the slowing can shed by the end that it's heading for, and ramps toward that.
-If even the ramp couldn't stop the line there, it brakes with `end_of_line`, and holds as it does for
-an overload. So at or past an end it rests at `run(0)`, and moves away when it's asked to.
+The winch cuts its aim, which is the request or the relief rate, to the top speed, and takes any soft
+cap's share of that. It then cuts it to the highest speed that the slowing can shed by the end that
+it's heading for, and ramps toward that. If even the ramp couldn't stop the line there, it brakes with
+`end_of_line`, and holds as it does for an overload. So at or past an end it rests at `run(0)`, and
+moves away when it's asked to.
 
 - **The cap can't be relieved at the longest length,** since there's no line left to pay out.
 - **A frozen length is trusted,** as any other number is, so **your rig still needs an end switch.**
@@ -152,8 +154,36 @@ an overload. So at or past an end it rests at `run(0)`, and moves away when it's
   brakes with `no_length` before the first length, and `signal_timeout` ticks after the last. Each
   such tick starts the hold again. A stopped winch still takes in its lengths.
 - `winch.cut_by` is `:shortest` or `:longest` if that end cut the latest tick's aim further than the
-  top speed did. Otherwise, and while the brake is on, it's `none`.
+  top speed and the soft cap did. Otherwise, and while the brake is on, it's `none`.
 - A winch without limits ignores lengths.
+
+### Easing off near the cap
+
+A winch reels in at full speed right up to the cap, so a stiff wind can trip an overload again and
+again. To ease off first, give the settings a `soft_cap`, in newtons from `lowest_reading` to
+`tension_cap`. While the latest valid reading is above it, and not above the cap, a reel-in aims for
+only this share of its speed, rounded down to a whole mm/s:
+
+    speed × (tension_cap − tension) ÷ (tension_cap − soft_cap)
+
+That's the full speed at the soft cap, half of it halfway, and `run(0)` at the cap:
+
+```stet
+test "a reel-in slows as the line loads up" with Motor = FakeMotor {} {
+  var winch = Winch.new(Settings { ..settings, soft_cap: 700 })
+  for tension in [700, 700, 700, 700, 700, 750, 800, 850, 900] { _ = winch.step(tension, -400) }
+  expect Motor.rates()[4..] == [-400, -300, -200, -100, 0]
+}
+```
+
+- **A wind that holds the line near the cap makes for a slow landing.** While the share rounds down to
+  0, the winch doesn't reel in at all.
+- **Such a wind can still trip an overload.** The winch ramps toward its share, so after a sharp rise
+  it reels in faster than that, and the tension can pass the cap before it has slowed.
+- With limits, the share is of the speed after the cut to the top speed, and easing to an end comes
+  after it.
+- A soft cap doesn't change paying out, or relief above the cap. One that's equal to the cap has no
+  effect.
 
 ## Testing a rig
 
@@ -185,8 +215,8 @@ A recording has no lengths, so give `replay` settings without limits, or the win
 
 ## What's proved
 
-For all settings, with limits or without, all readings, lengths and requests, and any number of ticks,
-stops and resumes in any order, these hold of the commands that the motor gets
+For all settings, with or without limits and a soft cap, all readings, lengths and requests, and any
+number of ticks, stops and resumes in any order, these hold of the commands that the motor gets
 ([proved.stet](proved.stet)):
 
 - From a stop until the next resume, every command is `brake(stopped)`.
@@ -204,9 +234,10 @@ stops and resumes in any order, these hold of the commands that the motor gets
 - The reported cause is the latest thing that called for the brake. If several do on one tick, it's
   the first in the order above. A new winch reports `no_signal` until something else does.
 - A running winch gets as near to its aim as the ramp allows. That's the request, or above the cap the
-  relief rate if that's higher. With limits, the aim is cut to the top speed, and then to the highest
-  whole speed that the slowing can shed by the end. `cut_by` names that end just when the second cut
-  lowers the speed, and is `none` while the brake is on.
+  relief rate if that's higher. With limits, the aim is cut to the top speed. Only with a soft cap, a
+  reel-in between the two caps is then cut to exactly the share above. With limits, the aim is lastly
+  cut to the highest whole speed that the slowing can shed by the end. `cut_by` names that end just when
+  the last cut lowers the speed, and is `none` while the brake is on.
 
 Whatever has happened before, and without relying on those rules ([harms.stet](harms.stet)):
 
@@ -220,6 +251,9 @@ Whatever has happened before, and without relying on those rules ([harms.stet](h
   gets no further.
 - Wherever the line is, a valid reading only moves a winch from rest the way that it's asked, or to pay
   out above the cap.
+- On a valid reading that isn't above the cap, a winch that's asked to reel in never reels in faster
+  than it's asked, and never pays out, unless it was already doing so. Then it does so no faster.
+- Of two valid readings that would each let a tick run, the higher never makes it reel in faster.
 - After a reading above `gust_tension`, no stops or resumes get the winch to run in fewer than
   `release_readings` ticks.
 - Unless the winch is stopped, the brake never sticks. The winch is running after
@@ -259,15 +293,16 @@ changes its settings, and only `resume` ends a stop. That goes for any that's ad
 Settings are checked whenever they're built or changed, and ones that are out of range panic there. A
 constant that's out of range doesn't compile. `ramp_limit`, `signal_timeout` and `release_readings`
 are at least 1, `relief_rate` and `gust_rise` are at least 0, and
-`lowest_reading <= tension_cap <= gust_tension`. In the limits,
-`0 <= shortest <= longest <= 100_000_000`, the top speeds are from 1 to 1,000,000, `slowing` is from 1
-to `ramp_limit`, and `ticks_per_second` is from 1 to 10,000.
+`lowest_reading <= tension_cap <= gust_tension`. A soft cap is from `lowest_reading` to `tension_cap`.
+In the limits, `0 <= shortest <= longest <= 100_000_000`, the top speeds are from 1 to 1,000,000,
+`slowing` is from 1 to `ramp_limit`, and `ticks_per_second` is from 1 to 10,000.
 
 ### Only tested
 
 - The fakes, and reading a recording.
 - That a tick is quick at any limits. Its only loop is a search of 20 passes.
 - That a landing gets all the way to its end, and whether rounding trips the brake on the way.
+- That a soft cap spares the brake on a landing, which is tried in one simple, steady wind.
 - That the compiler refuses a program that copies a `Winch`, builds one without `Winch.new` or sets
   its fields, and one whose driver allocates under those two claims.
 - That the proofs refuse the harmful methods in [test/later_methods.sh](test/later_methods.sh).

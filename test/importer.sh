@@ -18,7 +18,7 @@ example() {
 }
 
 example 1 > src/main.stet
-{ example 4; echo; example 2; } > src/main.tests
+{ example 5; echo; example 2; echo; example 4; } > src/main.tests
 stet prove
 stet test
 example 3 > src/main.tests
