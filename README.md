@@ -215,78 +215,84 @@ A recording has no lengths, so give `replay` settings without limits, or the win
 
 ## What's proved
 
-For all settings, with or without limits and a soft cap, all readings, lengths and requests, and any
-number of ticks, stops and resumes in any order, these hold of the commands that the motor gets
-([proved.stet](proved.stet)):
+These rules are about the commands that the motor gets. They hold for all settings, readings, lengths
+and requests, and for any number of ticks, stops and resumes in any order
+([proved.stet](proved.stet)). Those about lengths, ends and top speeds are for a winch with limits.
 
 - From a stop until the next resume, every command is `brake(stopped)`.
 - The commanded rate changes by at most the ramp limit per tick, unless the command is to brake.
 - The winch is never told to reel in while the latest valid reading is above the cap.
 - It's never told to exceed a top speed.
-- It's never told to run toward an end faster than its ramp could stop it there, by the last length and
-  its ticks' commands since.
+- It's never told to run toward an end faster than its ramp could stop it there, going by the last
+  length and the commands since.
 - The brake is commanded on the tick that measures a gust, and `signal_timeout` ticks after the last
-  valid reading. With limits, it's also on before the first length, and that long after the last. Only
-  those, an overload, the end of the line and a stop brake a running winch.
-- Whatever its cause, the brake stays on until there have been `release_readings` calm readings since
-  anything last called for it, which a stop does until it's resumed. It releases on that very reading,
-  or a tick later if that came on the winch's first tick.
+  valid reading or the last length. It's also on until the first length. Only those, an overload, the
+  end of the line and a stop brake a running winch.
+- The brake stays on until there have been `release_readings` calm readings since anything last called
+  for it. After a stop, they count from the resume. It releases on the last of them, or a tick later if
+  that was the winch's first tick.
 - The reported cause is the latest thing that called for the brake. If several do on one tick, it's
-  the first in the order above. A new winch reports `no_signal` until something else does.
-- A running winch gets as near to its aim as the ramp allows. That's the request, or above the cap the
-  relief rate if that's higher. With limits, the aim is cut to the top speed. Only with a soft cap, a
-  reel-in between the two caps is then cut to exactly the share above. With limits, the aim is lastly
-  cut to the highest whole speed that the slowing can shed by the end. `cut_by` names that end just when
-  the last cut lowers the speed, and is `none` while the brake is on.
+  the first in the order above. Until anything has, a new winch reports `no_signal`.
+- A running winch gets as near to its aim as the ramp allows. The aim is worked out in this order:
+  1. It's the request. Above the cap, it's the relief rate if that's higher.
+  2. It's cut to the top speed.
+  3. Between a soft cap and the cap, a reel-in is cut to exactly the share above.
+  4. It's cut to the highest whole speed that the slowing can shed by the end that it's heading for.
+- `cut_by` names an end exactly when step 4 lowers the speed, and is `none` while the brake is on.
 
-Whatever has happened before, and without relying on those rules ([harms.stet](harms.stet)):
+In case one of those rules is itself mistaken, these are stated and proved separately
+([harms.stet](harms.stet)):
 
 - A reading above the cap or `gust_tension` is never dismissed as a sensor fault.
 - A new winch's first command is to brake.
 - A stopped winch is never told to run until it's resumed.
-- No request, stop or resume keeps the winch running once its sensor has been silent for
-  `signal_timeout` ticks, or once a winch with limits has had no length for that long.
-- If a new winch's line moves just as each tick commands, it's never driven further past an end than
-  its lengths are wrong, however many go missing. A line that starts further past an end than that
-  gets no further.
-- Wherever the line is, a valid reading only moves a winch from rest the way that it's asked, or to pay
-  out above the cap.
-- On a valid reading that isn't above the cap, a winch that's asked to reel in never reels in faster
-  than it's asked, and never pays out, unless it was already doing so. Then it does so no faster.
-- Of two valid readings that would each let a tick run, the higher never makes it reel in faster.
+- No request, stop or resume keeps the winch running after `signal_timeout` ticks with no reading, or
+  with no length.
+- If the line moves just as each tick commands, it's never driven further past an end than the largest
+  error in the lengths so far, however many go missing. A line that starts further past gets no
+  further.
+- On a tick with a valid reading, a winch at rest moves only the way that it's asked, or to pay out
+  above the cap.
+- On a tick with a valid reading that isn't above the cap, a request to reel in never makes the winch
+  start or speed up a payout, or speed up beyond the request.
+- All else being equal, a higher valid reading never makes a tick reel in faster, unless the lower one
+  would have braked.
 - After a reading above `gust_tension`, no stops or resumes get the winch to run in fewer than
   `release_readings` ticks.
-- Unless the winch is stopped, the brake never sticks. The winch is running after
-  `release_readings` + 1 ticks of one steady, valid reading that isn't above `gust_tension`, and of one
-  steady length if it has limits. If the lengths jump about, it runs on at least one of those ticks.
-  Running includes resting at `run(0)`.
+- Unless the winch is stopped, a steady line frees the brake. The winch is running, if only at `run(0)`,
+  after `release_readings` + 1 ticks with the same calm reading and the same length. If the lengths
+  jump about, it runs on at least one of those ticks.
 
-Each `step` gives the motor exactly one command, which is the one that it returns, and
-`Command.rate` gives that command's rate, or 0 for the brake. Each `stop` gives it exactly one too.
-A `resume` gives it none, and changes nothing unless the winch is stopped. The package's own code in
-those three never allocates or frees memory, never panics and always ends. All settings that are in
-range are accepted, and no others can exist. When the demo returns, its last command was
-`brake(stopped)`.
+These are proved too:
 
-Apart from `step`, a public method that edits a winch can't change its latest tension, its length or
-their timeouts, and can change its command, `cut_by` or its hold only by stopping it. No such method
-changes its settings, and only `resume` ends a stop. That goes for any that's added later too.
+- Each `step` gives the motor exactly one command, and returns it. Each `stop` gives it one too. A
+  `resume` gives it none, and changes nothing unless the winch is stopped.
+- The package's own code in those three never allocates or frees memory, never panics and always ends.
+- `Command.rate` gives a command's rate, or 0 for the brake.
+- All settings that are in range are accepted, and no others can exist.
+- When the demo returns, its last command was `brake(stopped)`.
+- No public method that takes `edit self`, even one that's added later, changes its winch's settings.
+  Only `resume` ends a stop. Only `step` changes the latest tension, the length or their timeouts. Only
+  `step` or a stop changes the command, `cut_by` or the hold.
 
 ### Where the proofs stop
 
 - They end at `Motor.set`. They don't cover your driver, your tick rate, whether the sensors tell the
   truth, or how fast the real brake bites.
+- **They don't show that a reel-in gains line.** Reeling in raises the tension, and above the cap the
+  winch pays out. With a soft cap and a wind just under the cap, it can do each in turn, and let out more
+  than it brings in.
 - They take each tick to move the line by its whole command, even if it's late or a stop cuts it short.
 - They count ticks, and not time. A loop that runs late ticks back to back rushes the ramp and the
   hold, so drop the missed ones, as the demo does.
-- They take the winch to be all that commands the motor, and a stop to last only as long as its winch.
-- The rules for later methods cover those that take `edit self`. Any other function that's added to
-  kite_winch.stet could still get around them.
-- They don't cover a program that's killed, or that panics outside the package, which leaves the motor
-  running until your watchdog acts.
-- The compiler checks heap use for each program, along with its driver. Here that's the demo and the
-  example above. Your program is only checked if it has that example's two claims, and a JavaScript
-  build never is.
+- They follow one winch, and take it to be all that commands the motor. A winch that replaces another
+  knows nothing of its stop, its hold or its last reading, so it misses a sharp rise across the change.
+- They don't cover a program that's killed, is suspended as by Ctrl-Z, or panics outside the package.
+  Each leaves the motor running until your watchdog acts.
+- Your driver's heap use is only checked if your program has the first example's two claims, and then
+  by `stet prove` or `stet release`. `stet build` doesn't check it, and nor does a JavaScript build.
+- A function that's added to kite_winch.stet could get around the rules, unless it's one of those
+  `edit self` methods.
 
 ### Checked at run time
 
