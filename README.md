@@ -68,7 +68,7 @@ That prints `brake(no_signal)`, `run(100)`, `run(200)`, `run(250)` and `brake(gu
 - A new winch's first command is to brake, so to change the settings, replace the winch.
 - Unless the winch is stopped or has lost its length, **the brake releases by itself** after
   `release_readings` calm readings, which are valid ones that aren't gusts. The rate then ramps from
-  0. For a restart by hand, stop the winch whenever it goes from running to braked.
+  0. To have it wait for the crew instead, see [Restarting by hand](#restarting-by-hand).
 - The package acts only when it's called, so your rig needs a watchdog that brakes if the commands
   stop. Without limits it doesn't know the line's length or the motor's top speed.
 - `Motor.set` can't wait. The compiler also counts any call to the host or to C as heap use, so a
@@ -107,6 +107,30 @@ test "after the watchdog has braked, the winch waits for its crew and ramps from
 - One resume undoes any number of stops, so a watchdog that resumes would end the crew's stop too.
 - **Replacing a stopped winch ends its stop,** since a new winch isn't stopped. If the old one's
   `is_stopped` is true, stop the new one before its first tick.
+
+### Restarting by hand
+
+To have the winch wait for its crew after a brake, stop it whenever it goes from running to braked:
+
+```stet
+fn tick_by_hand(edit winch: Winch, reading: Newtons?, requested: Rate, length: Int?) -> Command {
+  was_running = winch.command is :run(_)
+  command = winch.step(reading, requested, length)
+  if was_running and command is :brake(_) { winch.stop() }
+  command
+}
+
+test "after a gust, the winch waits for its crew" with Motor = FakeMotor {} {
+  var winch = Winch.new(settings)
+  for _ in 0..4 { _ = tick_by_hand(edit winch, 500, -800, none) }
+  expect tick_by_hand(edit winch, 1800, -800, none) == :brake(:gust)
+  for _ in 0..100 { expect tick_by_hand(edit winch, 500, -800, none) == :brake(:stopped) }
+
+  winch.resume()
+  expect tick_by_hand(edit winch, 500, -800, none) == :brake(:stopped)
+  expect tick_by_hand(edit winch, 500, -800, none) == :run(-100)
+}
+```
 
 ### Keeping the line between its ends
 

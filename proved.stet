@@ -6,7 +6,7 @@ import ./kite_winch {
   Cause, Command, End, Limits, Millimeters, Motor, Newtons, Rate, Settings, Winch,
 }
 
-part harms, one_event
+part by_hand, harms, one_event
 
 pub data Tick { reading: Newtons?, requested: Rate, length: Millimeters? }
 

@@ -18,14 +18,20 @@ example() {
 }
 
 example 1 > src/main.stet
-{ example 5; echo; example 2; echo; example 4; } > src/main.tests
+{ example 6; echo; example 2; echo; example 3; echo; example 5; } > src/main.tests
 stet prove
 stet test
-example 3 > src/main.tests
+example 4 > src/main.tests
 stet test
 stet run src/main.stet > printed
 printf '%s\n' 'brake(no_signal)' 'run(100)' 'run(200)' 'run(250)' 'brake(gust)' | diff - printed
 rm src/main.tests
+
+# The restart by hand that a rig copies has to be the one that the package checks.
+tick_by_hand() { sed -n '/^fn tick_by_hand(/,/^}/p' "$package/$1"; }
+tick_by_hand README.md > copied
+test -s copied
+tick_by_hand by_hand.stet | diff - copied
 
 # Adds a function to the first example, and expects an error with the given code. Naming the code
 # keeps a typo here from passing as a refusal.

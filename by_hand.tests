@@ -1,0 +1,55 @@
+import ./kite_winch { FakeMotor }
+
+with Motor = FakeMotor {}
+
+const usual = Settings {
+  ramp_limit: 100,
+  tension_cap: 900,
+  relief_rate: 150,
+  gust_tension: 1500,
+  gust_rise: 600,
+  signal_timeout: 3,
+  release_readings: 2,
+  lowest_reading: -20,
+}
+
+// Runs some ticks that have the same reading and length, and returns the commands.
+fn feed(edit winch: Winch, ticks: Size, reading: Newtons?, length: Int? = none) -> List<Command> {
+  List.filled_by(ticks, _ => tick_by_hand(edit winch, reading, -800, length))
+}
+
+// Returns a new winch that its crew has started, and that's reeling in at 500 mm/s.
+fn reeling_in(settings: Settings, length: Int? = none) -> Winch {
+  var winch = Winch.new(settings)
+  _ = feed(edit winch, 1, 500, length)
+  winch.resume()
+  for _ in 0..6 {
+    if winch.command != :run(-500) { _ = feed(edit winch, 1, 500, length) }
+  }
+
+  expect winch.command == :run(-500)
+  winch
+}
+
+// Expects a calm line to leave the winch braked, until a resume starts it from rest.
+fn expect_wait_for_hand(edit winch: Winch, length: Int? = none) {
+  expect feed(edit winch, 100, 500, length).all(command => command is :brake(_))
+  winch.resume()
+  expect feed(edit winch, 2, 500, length) == [:brake(:stopped), :run(-100)]
+}
+
+test "a resume while the sensor is dead doesn't start the winch when it comes back" {
+  var winch = reeling_in(usual)
+  expect feed(edit winch, 3, none) == [:run(-600), :run(-700), :brake(:no_signal)]
+  winch.resume()
+  expect feed(edit winch, 30_000, none).all(command => command is :brake(_))
+  expect_wait_for_hand(edit winch)
+}
+
+test "a resume during a long gust doesn't start the winch when it ends" {
+  var winch = reeling_in(usual)
+  expect feed(edit winch, 3, 1800) == [:brake(:gust), :brake(:stopped), :brake(:stopped)]
+  winch.resume()
+  expect feed(edit winch, 30_000, 1800).all(command => command is :brake(_))
+  expect_wait_for_hand(edit winch)
+}
