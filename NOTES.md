@@ -31,6 +31,8 @@ None.
     into a payout.
 17. A higher tension never gives a larger share.
 18. A winch without a soft cap answers exactly as it did before there was such a setting.
+19. With README.md's restart by hand, once anything has called for the brake, the winch doesn't run
+    until a later resume.
 
 ## Other rules
 - Through a dropout that's shorter than the timeout, the last valid reading stands, and the winch

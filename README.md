@@ -110,20 +110,22 @@ test "after the watchdog has braked, the winch waits for its crew and ramps from
 
 ### Restarting by hand
 
-To have the winch wait for its crew after a brake, stop it whenever it goes from running to braked:
+To have the winch wait for its crew after any brake, stop it after **every tick that brakes for a cause
+other than `stopped`,** even if the brake was already on:
 
 ```stet
 fn tick_by_hand(edit winch: Winch, reading: Newtons?, requested: Rate, length: Int?) -> Command {
-  was_running = winch.command is :run(_)
   command = winch.step(reading, requested, length)
-  if was_running and command is :brake(_) { winch.stop() }
+  if command is :brake(cause) and cause is not :stopped { winch.stop() }
   command
 }
 
-test "after a gust, the winch waits for its crew" with Motor = FakeMotor {} {
+test "a resume only starts the winch once its sensor is back" with Motor = FakeMotor {} {
   var winch = Winch.new(settings)
-  for _ in 0..4 { _ = tick_by_hand(edit winch, 500, -800, none) }
-  expect tick_by_hand(edit winch, 1800, -800, none) == :brake(:gust)
+  expect tick_by_hand(edit winch, none, -800, none) == :brake(:no_signal)
+
+  winch.resume()  // This is too soon, so the next tick stops the winch again.
+  expect tick_by_hand(edit winch, none, -800, none) == :brake(:no_signal)
   for _ in 0..100 { expect tick_by_hand(edit winch, 500, -800, none) == :brake(:stopped) }
 
   winch.resume()
@@ -131,6 +133,12 @@ test "after a gust, the winch waits for its crew" with Motor = FakeMotor {} {
   expect tick_by_hand(edit winch, 500, -800, none) == :run(-100)
 }
 ```
+
+- A resume is undone if anything calls for the brake after it, as a sensor that's still dead does. The
+  crew then has to resume again.
+- A new winch's first tick brakes, so it waits for a resume too.
+- The tick that stops the winch returns the cause, and later ones only say `stopped`. So keep that
+  cause if you want to show it to the crew.
 
 ### Keeping the line between its ends
 
@@ -286,6 +294,11 @@ In case one of those rules is itself mistaken, these are stated and proved separ
 - Unless the winch is stopped, a steady line frees the brake. The winch is running, if only at `run(0)`,
   after `release_readings` + 1 ticks with the same calm reading and the same length. If the lengths
   jump about, it runs on at least one of those ticks.
+
+These are proved of `tick_by_hand`, for a winch in any state ([by_hand.stet](by_hand.stet)):
+
+- Once anything has called for the brake, the winch isn't told to run until a later resume.
+- On a steady line, a resume does start it, after `release_readings` ticks.
 
 These are proved too:
 

@@ -2,9 +2,8 @@
 part of proved
 
 fn tick_by_hand(edit winch: Winch, reading: Newtons?, requested: Rate, length: Int?) -> Command {
-  was_running = winch.command is :run(_)
   command = winch.step(reading, requested, length)
-  if was_running and command is :brake(_) { winch.stop() }
+  if command is :brake(cause) and cause is not :stopped { winch.stop() }
   command
 }
 
@@ -48,4 +47,26 @@ pub fn wait_for_hand(edit winch: Winch, tick: Tick, later: [Event]) -> Command u
   }
 
   first
+}
+
+// The brake doesn't stick either. On a steady line, a resume starts the winch once its hold is
+// over, and the tick that runs doesn't stop it again.
+pub fn start_by_hand(edit winch: Winch, tension: Newtons, length: Millimeters?, requests: [Rate])
+    uses Motor {
+  require winch.is_stopped and winch.has_started and winch.tension == tension
+  require length is not none or winch.settings.limits is none
+  require winch.settings.lowest_reading <= tension <= winch.settings.gust_tension
+  require requests.size == winch.settings.release_readings
+
+  claim last Motor.set(command) returned _ and command is :run(_)
+  claim not winch.is_stopped
+
+  winch.resume()
+  for done, requested in requests {
+    invariant not winch.is_stopped and winch.has_started and winch.tension == tension
+    invariant winch.readings_to_release == requests.size - done
+    invariant if done < requests.size { winch.command == :brake(:stopped) }
+
+    _ = tick_by_hand(edit winch, tension, requested, length)
+  }
 }

@@ -23,11 +23,7 @@ fn reeling_in(settings: Settings, length: Int? = none) -> Winch {
   var winch = Winch.new(settings)
   _ = feed(edit winch, 1, 500, length)
   winch.resume()
-  for _ in 0..6 {
-    if winch.command != :run(-500) { _ = feed(edit winch, 1, 500, length) }
-  }
-
-  expect winch.command == :run(-500)
+  expect feed(edit winch, 6, 500, length).last() == :run(-500)
   winch
 }
 
@@ -52,4 +48,33 @@ test "a resume during a long gust doesn't start the winch when it ends" {
   winch.resume()
   expect feed(edit winch, 30_000, 1800).all(command => command is :brake(_))
   expect_wait_for_hand(edit winch)
+}
+
+test "a new winch waits for its crew, even on a calm line" {
+  var winch = Winch.new(usual)
+  expect_wait_for_hand(edit winch)
+}
+
+const limits = Limits {
+  shortest: 5000,
+  longest: 300_000,
+  top_reel_in: 2000,
+  top_payout: 4000,
+  slowing: 50,
+  ticks_per_second: 50,
+}
+
+test "a resume while the length is lost doesn't start the winch when it comes back" {
+  var winch = reeling_in(Settings { ..usual, limits }, 100_000)
+  expect feed(edit winch, 3, 500, none).last() == :brake(:no_length)
+  winch.resume()
+  expect feed(edit winch, 2, 500, none) == [:brake(:no_length), :brake(:stopped)]
+  expect_wait_for_hand(edit winch, 100_000)
+}
+
+test "an overload and the end of the line wait for the crew too" {
+  (tension, length, cause) = each((901, 100_000, Cause.overload), (500, 5000, Cause.end_of_line))
+  var winch = reeling_in(Settings { ..usual, limits }, 100_000)
+  expect feed(edit winch, 1, tension, length) == [:brake(cause)]
+  expect_wait_for_hand(edit winch, 100_000)
 }
