@@ -127,3 +127,12 @@ test "a wind that holds the line near the cap makes for a slow landing" {
   expect rows[1..].all(row => row.command is :run(rate) and rate <= 0)
   expect rows.last()?.length == 85_000
 }
+
+test "a wind just under the cap doesn't take line from a landing" {
+  rows = land_in_wind(Settings { ..usual, soft_cap: 700 }, 899)
+  expect rows.last()?.length == 85_000
+  expect rows[0].command == :brake(:no_signal)
+  for tick in 1..rows.size {
+    expect rows[tick].command == :run(if tick % 2 == 1 { -100 } else { 0 })
+  }
+}
