@@ -181,6 +181,27 @@ pub fn reel_in(
   winch.step(tension, requested, length)
 }
 
+// Up to the cap, no soft cap slows a reel-in below the ramp limit. A slower one would lose line,
+// since relief on the next tick could ramp past rest. Only the request, the top speed or an end may
+// slow it further.
+pub fn keep_reeling_in(
+  edit winch: Winch,
+  tension: Newtons,
+  requested: Rate,
+  length: Millimeters?,
+) -> Command uses Motor {
+  require winch.settings.lowest_reading <= tension <= winch.settings.tension_cap
+  require requested <= 0 and winch.command.rate() <= 0
+
+  claim if result is :run(rate) and winch.cut_by is none {
+    -rate >= winch.settings.ramp_limit
+      or rate <= requested
+      or (winch.settings.limits is some(limits) and -rate == limits.top_reel_in)
+  }
+
+  winch.step(tension, requested, length)
+}
+
 // A higher tension never makes a winch reel in faster. This gives two winches that are in the same
 // state the same tick, but for its reading, and returns their commands.
 pub fn pull_harder(

@@ -100,12 +100,12 @@ test "the longest line lands from the highest speed" {
   expect rows.last() == Row { command: :run(0), length: 0 }
 }
 
-// Reels in from 100 m for five minutes, in a wind that pulls with the given tension. Each 4 mm/s of
-// reeling in adds a newton.
-fn land_in_wind(settings: Settings, wind: Int) -> List<Row> {
+// Reels in from 100 m, for five minutes by default, in a wind that pulls with the given tension.
+// Each 4 mm/s of reeling in adds a newton.
+fn land_in_wind(settings: Settings, wind: Int, ticks: Size = 15_000) -> List<Row> {
   var winch = Winch.new(settings), rows = List<Row>()
   with Motor = FakeDrum.new(100_000, limits.ticks_per_second) {
-    for _ in 0..15_000 {
+    for _ in 0..ticks {
       command = winch.step(wind - winch.command.rate() / 4, -3000, Motor.length())
       rows.push(Row { command, length: Motor.length() })
     }
@@ -135,4 +135,13 @@ test "a wind just under the cap doesn't take line from a landing" {
   for tick in 1..rows.size {
     expect rows[tick].command == :run(if tick % 2 == 1 { -100 } else { 0 })
   }
+}
+
+type UpToCap = Int where 0 <= it <= 900
+
+test "no soft cap pays out in a steady wind that's within the cap" (soft_cap: UpToCap) {
+  wind = each(0, 500, 850, 876, 890, 895, 899, 900)
+  rows = land_in_wind(Settings { ..usual, soft_cap }, wind, ticks: 100)
+  expect rows.all(row => row.command.rate() <= 0)
+  expect rows.last() is some(row) and row.length < 100_000
 }
