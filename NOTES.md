@@ -27,7 +27,7 @@ None.
 13. It's never told to exceed a top speed.
 14. Being past an end never moves the winch by itself.
 15. Every rule here holds with limits too, and with a soft cap.
-16. The soft cap's share of a reel-in is never more than the whole speed, and never turns a reel-in
+16. The soft cap never slows a reel-in below the ramp limit, never speeds one up, and never turns one
     into a payout.
 17. A higher tension never gives a larger share.
 18. A winch without a soft cap answers exactly as it did before there was such a setting.

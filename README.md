@@ -198,22 +198,24 @@ only this share of its speed, rounded down to a whole mm/s:
 
     speed × (tension_cap − tension) ÷ (tension_cap − soft_cap)
 
-That's the full speed at the soft cap, half of it halfway, and `run(0)` at the cap:
+That's the full speed at the soft cap, and half of it halfway. But the soft cap never slows a reel-in
+below `ramp_limit`, since the winch can stop from that speed in one tick. So the speed is the share or
+the ramp limit, whichever is higher, and never more than the whole speed:
 
 ```stet
 test "a reel-in slows as the line loads up" with Motor = FakeMotor {} {
   var winch = Winch.new(Settings { ..settings, soft_cap: 700 })
   for tension in [700, 700, 700, 700, 700, 750, 800, 850, 900] { _ = winch.step(tension, -400) }
-  expect Motor.rates()[4..] == [-400, -300, -200, -100, 0]
+  expect Motor.rates()[4..] == [-400, -300, -200, -100, -100]
 }
 ```
 
-- **A wind that holds the line near the cap makes for a slow landing.** While the share rounds down to
-  0, the winch doesn't reel in at all.
+- **A wind that holds the line near the cap makes for a slow landing,** and **one that's often above the
+  cap can still take line,** since the winch pays out to relieve it.
 - **Such a wind can still trip an overload.** The winch ramps toward its share, so after a sharp rise
   it reels in faster than that, and the tension can pass the cap before it has slowed.
 - With limits, the share is of the speed after the cut to the top speed, and easing to an end comes
-  after it.
+  after it. Either may slow a reel-in below the ramp limit.
 - A soft cap doesn't change paying out, or relief above the cap. One that's equal to the cap has no
   effect.
 
@@ -268,7 +270,8 @@ and requests, and for any number of ticks, stops and resumes in any order
 - A running winch gets as near to its aim as the ramp allows. The aim is worked out in this order:
   1. It's the request. Above the cap, it's the relief rate if that's higher.
   2. It's cut to the top speed.
-  3. Between a soft cap and the cap, a reel-in is cut to exactly the share above.
+  3. Between a soft cap and the cap, a reel-in that's faster than the ramp limit is cut to exactly the
+     share above, or to the ramp limit if that's higher.
   4. It's cut to the highest whole speed that the slowing can shed by the end that it's heading for.
 - `cut_by` names an end exactly when step 4 lowers the speed, and is `none` while the brake is on.
 
@@ -287,6 +290,8 @@ In case one of those rules is itself mistaken, these are stated and proved separ
   above the cap.
 - On a tick with a valid reading that isn't above the cap, a request to reel in never makes the winch
   start or speed up a payout, or speed up beyond the request.
+- On such a tick, a winch that isn't paying out and is asked to reel in does so at the ramp limit or
+  faster, unless it brakes, an end cuts its aim, or the request or the top speed is slower.
 - All else being equal, a higher valid reading never makes a tick reel in faster, unless the lower one
   would have braked.
 - After a reading above `gust_tension`, no stops or resumes get the winch to run in fewer than
@@ -317,8 +322,7 @@ These are proved too:
 - They end at `Motor.set`. They don't cover your driver, your tick rate, whether the sensors tell the
   truth, or how fast the real brake bites.
 - **They don't show that a reel-in gains line.** Reeling in raises the tension, and above the cap the
-  winch pays out. With a soft cap and a wind just under the cap, it can do each in turn, and let out more
-  than it brings in.
+  winch pays out. In a wind that's often above the cap, it can let out more than it brings in.
 - They take each tick to move the line by its whole command, even if it's late or a stop cuts it short.
 - They count ticks, and not time. A loop that runs late ticks back to back rushes the ramp and the
   hold, so drop the missed ones, as the demo does.
@@ -345,7 +349,8 @@ In the limits, `0 <= shortest <= longest <= 100_000_000`, the top speeds are fro
 - The fakes, and reading a recording.
 - That a tick is quick at any limits. Its only loop is a search of 20 passes.
 - That a landing gets all the way to its end, and whether rounding trips the brake on the way.
-- That a soft cap spares the brake on a landing, which is tried in one simple, steady wind.
+- That a soft cap spares the brake on a landing, and loses no line in a wind that's within the cap. Both
+  are tried in simple, steady winds.
 - That the compiler refuses a program that copies a `Winch`, builds one without `Winch.new` or sets
   its fields, and one whose driver allocates under those two claims.
 - That the proofs refuse the harmful methods in [test/later_methods.sh](test/later_methods.sh).

@@ -49,7 +49,8 @@ pub data Settings {
   lowest_reading: Newtons = 0,
   // Without these, the winch has no ends and no top speeds.
   limits: Limits? = none,
-  // Above this tension a reel-in gets a share of its speed, which falls evenly to 0 at the cap.
+  // Above this tension a reel-in gets a share of its speed, which falls evenly toward 0 at the cap.
+  // That never slows it below the ramp limit.
   soft_cap: Newtons? = none,
 }
   where lowest_reading <= tension_cap <= gust_tension,
@@ -311,7 +312,11 @@ fn Winch.share_of(self, rate: Rate) -> Rate {
   if rate >= 0 or tension <= soft_cap or tension > cap { return rate }
 
   // Division rounds toward 0, so the speed rounds down.
-  Rate(rate * (cap - tension) / (cap - soft_cap))
+  share = Rate(rate * (cap - tension) / (cap - soft_cap))
+
+  // The ramp can stop a reel-in at its limit in one tick. From a slower one, that tick's relief
+  // would go past rest, and could pay out more than had come in.
+  max(rate, min(share, -@settings.ramp_limit))
 }
 
 // Whether the ramp could bring this rate to rest by the end that it's heading for.

@@ -321,14 +321,15 @@ spec fn within_top_speed(settings: Settings, rate: Int) -> Int {
   max(-limits.top_reel_in, min(rate, limits.top_payout))
 }
 
-// Between the soft cap and the cap, a reel-in gets only a share of its speed, rounded down.
+// Between the soft cap and the cap, a reel-in gets only a share of its speed, rounded down. It gets
+// the ramp limit if that's higher, but never more than its whole speed.
 spec fn share_at(settings: Settings, tension: Newtons?, rate: Int) -> Int {
   cap = settings.tension_cap
   if rate < 0
       and settings.soft_cap is some(soft_cap)
       and tension is some(n)
       and soft_cap < n <= cap {
-    -(rate.abs() * (cap - n) / (cap - soft_cap))
+    -min(max(rate.abs() * (cap - n) / (cap - soft_cap), settings.ramp_limit), rate.abs())
   } else {
     rate
   }

@@ -66,14 +66,17 @@ fn Model.fits(self, limits: Limits, rate: Int, step: Int) -> Bool {
   }
 }
 
-// Slows a reel-in by one at a time, until it's within its share. That takes no division.
+// Slows a reel-in by one at a time, until it's within its share or the ramp limit. That takes no
+// division.
 fn Model.share(self, rate: Int) -> Int {
   soft_cap = @settings.soft_cap else return rate
   tension = @valid_readings_from(0).last() else return rate
   cap = @settings.tension_cap
   var share = rate
   if rate < 0 and soft_cap < tension <= cap {
-    while -share * (cap - soft_cap) > -rate * (cap - tension) { share += 1 }
+    while -share > @settings.ramp_limit and -share * (cap - soft_cap) > -rate * (cap - tension) {
+      share += 1
+    }
   }
 
   share

@@ -40,10 +40,10 @@ fn reeling_in(settings: Settings) -> Winch {
   winch
 }
 
-test "as the line loads up, a reel-in slows to rest at the cap, and is relieved above it" {
+test "as the line loads up, a reel-in slows to the ramp limit, and is relieved above the cap" {
   var winch = reeling_in(usual)
   expect feed(edit winch, [750, 800, 850, 900, 901, 901], -400)
-    == [:run(-300), :run(-200), :run(-100), :run(0), :run(100), :run(150)]
+    == [:run(-300), :run(-200), :run(-100), :run(-100), :run(0), :run(100)]
 }
 
 test "without a soft cap, the same line ends in an overload" {
@@ -58,12 +58,21 @@ test "as the line eases, the reel-in gets back its whole speed and no more" {
     == [first, :run(-100), :run(-200), :run(-300), :run(-400), :run(-400)]
 }
 
-test "the share is rounded down to a whole speed" {
+test "the share is rounded down to a whole speed, and is at least the ramp limit" {
   var winch = Winch.new(usual)
-  expect feed(edit winch, [800, 800, 701, 899], -99) == [first, :run(-49), :run(-98), :run(0)]
+  expect feed(edit winch, [800, 800, 800, 849, 850], -399)
+    == [first, :run(-100), :run(-199), :run(-101), :run(-100)]
 
   winch = Winch.new(usual)
-  expect feed(edit winch, [899, 899], -200) == [first, :run(-1)]
+  expect feed(edit winch, [899, 899], -200) == [first, :run(-100)]
+}
+
+test "a request that's slower than the ramp limit keeps its whole speed, and gains none" {
+  var winch = Winch.new(usual)
+  expect feed(edit winch, [800, 800, 900], -99) == [first, :run(-99), :run(-99)]
+
+  winch = Winch.new(usual)
+  expect feed(edit winch, [850, 850], 0) == [first, :run(0)]
 }
 
 test "a payout keeps its whole speed" {
@@ -91,10 +100,24 @@ test "the share is of the top speed, and an end only cuts the aim if it cuts the
   expect winch.step(800, -3000, 1015) == :run(-100) and winch.cut_by == :shortest
 }
 
-test "at the cap no end cuts the aim, even with the line at its shortest" {
+test "an end slows a reel-in below the ramp limit" {
+  var winch = Winch.new(Settings { ..usual, limits })
+  expect winch.step(890, -3000, 5000) == first and winch.cut_by is none
+  expect winch.step(890, -3000, 5000) == :run(-100) and winch.cut_by is none
+  expect winch.step(890, -3000, 1005) == :run(-50) and winch.cut_by == :shortest
+  expect winch.step(890, -3000, 1000) == :run(0) and winch.cut_by == :shortest
+}
+
+test "a top speed that's below the ramp limit still holds" {
+  var winch = Winch.new(Settings { ..usual, limits: Limits { ..limits, top_reel_in: 60 } })
+  expect winch.step(890, -3000, 5000) == first
+  expect winch.step(890, -3000, 5000) == :run(-60)
+}
+
+test "even at the cap, it's the end that rests a line at its shortest" {
   var winch = Winch.new(Settings { ..usual, limits })
   _ = winch.step(900, -3000, 1000)
-  expect winch.step(900, -3000, 1000) == :run(0) and winch.cut_by is none
+  expect winch.step(900, -3000, 1000) == :run(0) and winch.cut_by == :shortest
   expect winch.step(899, -3000, 1000) == :run(0) and winch.cut_by == :shortest
 }
 
@@ -105,7 +128,7 @@ test "a soft cap that's equal to the cap has no effect" {
 
 test "a soft cap may be as low as the lowest reading" {
   var winch = Winch.new(Settings { ..usual, soft_cap: -20 })
-  expect feed(edit winch, [440, 440], -100) == [first, :run(-50)]
+  expect feed(edit winch, [440, 440, 440], -300) == [first, :run(-100), :run(-150)]
 }
 
 test "a sharp rise is ramped toward its share, and can still end in an overload" {
@@ -115,16 +138,25 @@ test "a sharp rise is ramped toward its share, and can still end in an overload"
 
 test "the share is exact for the fastest request, with the caps as far apart as they can be" {
   (lowest, highest) = (Int.min_value(), Int.max_value())
-  (tension, share) =
-    each((lowest + 1, -highest), (-1, -(1 << 62)), (highest - 2, -1), (highest - 1, 0))
+  (ramp_limit, tension, share) = each(
+    (1 << 61, lowest + 1, -highest),
+    (1 << 61, -1, -(1 << 62)),
+    (1, highest - 4, -2),
+    (1, highest - 3, -1),
+    (1, highest - 2, -1),
+    (1, highest - 1, -1),
+    (highest, highest, -highest),
+  )
+
   var winch = Winch.new(Settings {
     ..usual,
-    ramp_limit: highest,
+    ramp_limit,
     lowest_reading: lowest,
     soft_cap: lowest,
     tension_cap: highest,
     gust_tension: highest,
   })
 
-  expect feed(edit winch, [tension, tension], lowest) == [first, :run(share)]
+  // The ramp takes up to four ticks to get there.
+  expect feed(edit winch, List.filled(6, some(tension)), lowest)[4..] == [:run(share), :run(share)]
 }
