@@ -29,6 +29,21 @@ test "Ctrl-C brakes the motor before the demo ends" {
   expect Motor.set.calls[5].args.command == :brake(:stopped)
 }
 
+test "Ctrl-Z, SIGUSR1, SIGUSR2 and SIGALRM brake at once, and end the demo with its rows so far" {
+  sim.set_max_delay(0ms)
+  signal: unix.SignalKind = each(:tstp, :usr1, :usr2, :alrm)
+  Signals.after(90ms, signal)
+  var stdout = FakeStdout.new()
+  started = Clock.monotonic()
+  with Console = edit stdout, Log = FakeLog.new() { main() }
+
+  expect Clock.monotonic() - started == 90ms
+  expect Motor.set.calls.map(call => call.args.command)[4..] == [:run(-300), :brake(:stopped)]
+  printed = stdout.out.utf8_lossy()
+  expect printed.lines().size == 5 and printed.ends_with("04   650 N  -300 mm/s\n")
+  expect Signals.exit_signal == signal
+}
+
 type DuringRun = Int where 0 <= it < 800
 
 test "any request to stop brakes at once, and then ends the demo by its signal" (ms: DuringRun) {
