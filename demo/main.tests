@@ -46,9 +46,12 @@ test "Ctrl-Z, SIGUSR1, SIGUSR2 and SIGALRM brake at once, and end the demo with 
 
 type DuringRun = Int where 0 <= it < 800
 
-test "any request to stop brakes at once, and then ends the demo by its signal" (ms: DuringRun) {
+// Left alone, every other signal ends or suspends a program.
+const harmless: List<unix.SignalKind> = [:chld, :cont, :urg, :winch]
+
+test "any harmful signal that can be caught brakes at once, and ends the demo" (ms: DuringRun) {
   sim.set_max_delay(0ms)
-  signal: unix.SignalKind = each(:int, :term, :hup, :quit, :xcpu)
+  signal = each(unix.SignalKind.all.filter(kind => kind.can_be_received and not harmless.has(kind)))
   Signals.after(Duration.from_ms(ms), signal)
   started = Clock.monotonic()
   with Console = FakeStdout.new(), Log = FakeLog.new() { main() }
@@ -56,6 +59,12 @@ test "any request to stop brakes at once, and then ends the demo by its signal" 
   expect Clock.monotonic() - started == Duration.from_ms(ms)
   expect Motor.set.calls.last()?.args.command == :brake(:stopped)
   expect Signals.exit_signal == signal
+}
+
+test "a harmless signal doesn't stop the demo" {
+  Signals.after(90ms, each(harmless))
+  with Console = FakeStdout.new(), Log = FakeLog.new() { main() }
+  expect Motor.set.calls.size == 41 and Signals.exit_signal is none
 }
 
 // A busy computer, which wakes the loop late by each of these in turn, and after that on time.
