@@ -55,4 +55,5 @@ None.
 - The fake motor counts a stop of a running winch as a trip.
 - After its recording ends, the fake sensor gives no readings.
 - A recording's lines may end with LF, CR LF or a bare CR.
+- After a signal, the demo ends by that signal. After Ctrl-Z it exits with 148 instead.
 - The demo makes up for a late tick by at most half a period.

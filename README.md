@@ -75,6 +75,21 @@ That prints `brake(no_signal)`, `run(100)`, `run(200)`, `run(250)` and `brake(gu
   driver that makes one can't be under those two claims. It can store the command as `Drive` does,
   for your loop to send straight after the tick or the stop.
 
+### The demo and signals
+
+The demo brakes at once at Ctrl-C, Ctrl-Z, SIGUSR1, SIGUSR2, SIGALRM and every other signal that it
+can catch and that would end or suspend it. It then prints its rows so far, and ends with a status
+other than 0. Once the brake is on, a further signal may have its usual effect.
+
+**These can still leave its motor running,** so a rig that's copied from it needs its watchdog:
+
+- SIGSTOP, SIGTTIN, SIGTTOU or a debugger suspends it. The middle two come when a background job uses
+  its terminal.
+- SIGKILL ends it, as when the system runs out of memory. So do a panic, a crash, and the signals that
+  Stet can't catch: SIGABRT, SIGBUS, SIGFPE, SIGILL, SIGSEGV, SIGSTKFLT, SIGSYS, SIGTRAP, and Linux's 32
+  and 33.
+- The computer may also lose power or go to sleep, and a driver that hangs keeps the loop from braking.
+
 ### Stopping it
 
 Between any two ticks, `winch.stop()` brakes the motor at once. Every tick then commands
@@ -328,8 +343,8 @@ These are proved too:
   hold, so drop the missed ones, as the demo does.
 - They follow one winch, and take it to be all that commands the motor. A winch that replaces another
   knows nothing of its stop, its hold or its last reading, so it misses a sharp rise across the change.
-- They don't cover a program that's killed, is suspended as by Ctrl-Z, or panics outside the package.
-  Each leaves the motor running until your watchdog acts.
+- They don't cover a program that's killed, is suspended, or panics outside the package. Each leaves the
+  motor running until your watchdog acts.
 - Your driver's heap use is only checked if your program has the first example's two claims, and then
   by `stet prove` or `stet release`. `stet build` doesn't check it, and nor does a JavaScript build.
 - A function that's added to kite_winch.stet could get around the rules, unless it's one of those
@@ -355,7 +370,7 @@ In the limits, `0 <= shortest <= longest <= 100_000_000`, the top speeds are fro
   its fields, and one whose driver allocates under those two claims.
 - That the proofs refuse the harmful methods in [test/later_methods.sh](test/later_methods.sh).
 - This page's examples, and the demo's output and timing.
-- That the demo brakes at Ctrl-C, or at another signal that asks it to stop.
+- That the demo brakes at once at each signal that it catches, and then ends.
 
 [test/importer.sh](test/importer.sh) tries the refusals and the examples in a new project, so run the
 tests with `stet test --scripts`.

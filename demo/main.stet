@@ -2,6 +2,8 @@
 // of your own, replace SimulatedRig with providers that talk to your hardware.
 import kite_winch { Command, Motor, Newtons, Rate, Settings, TensionSensor, Winch }
 import sockets
+import tasks
+import unix { SignalKind }
 
 const tick_period = 20ms
 const tick_count = 40
@@ -91,14 +93,23 @@ fn run_winch() -> List<Row> {
   rows
 }
 
+// Left alone, these signals would end the program before it could brake.
+const stop_requests: List<SignalKind> = [:int, :term, :hup, :quit, :xcpu]
+
+// These, such as Ctrl-Z, would end or suspend it too, but `until_signal` doesn't take them.
+const other_signals = SignalKind.all.filter(kind => {
+  kind.can_be_received and not stop_requests.has(kind) and kind is not :chld | :cont | :winch
+})
+
 fn main() {
   // The program never returns with the motor running.
   claim last SimulatedRig.set(_, command) returned _ and command == :brake(:stopped)
 
-  // Left alone, these signals would end the program before it could brake.
-  (rows, received) = sockets.until_signal([:int, :term, :hup, :quit, :xcpu], 5s, run_winch)
+  ((rows, other), request) = sockets.until_signal(stop_requests, 5s, () => {
+    sockets.receive_signals(other_signals, queue => tasks.race(run_winch, () => queue.next()))
+  })
 
   // Printing allocates and may block, so it waits until the brake is on.
   for tick, row in rows { print_row(tick, row) }
-  if received is some(signal) { Signals.exit_with_signal(signal) }
+  if (request else other) is some(signal) { Signals.exit_with_signal(signal) }
 }
