@@ -106,8 +106,19 @@ test "a # starts a comment before a space or the end of its line, and the commen
   expect sensor.readings == [500, 510, none, 520]
 }
 
+test "an empty cell is refused, even at either end of a line or beside a note" {
+  line = each("500\t500\t\t\t\t500", "\t500", "500\t", "500\t \t510", "500\t\t# note")
+  expect FakeSensor.replaying(line) fails BadRecording { line_number: 1 }
+  expect FakeSensor.replaying("500\n500\n\t# note") fails BadRecording { line_number: 3 }
+}
+
+test "a cell may hold several ticks or a comment, and a tab in a comment makes no cell" {
+  log = "500\t-\t510 520\n530\t# a\t\tnote\n  540  # indented with spaces"
+  expect FakeSensor.replaying(log).readings == [500, none, 510, 520, 530, 540]
+}
+
 test "a refusal names its line, counting comments, and says what to write instead" {
-  word = each("oops", "#N/A", "#gust")
+  word = each("oops", "#N/A", "#gust", "\t\t530")
   _ = FakeSensor.replaying("# Tuesday\n500 510\n520 {word}") catch problem {
     expect "{problem}"
       == "line 3 of the recording should have whole newtons, or - for a dropout. "
