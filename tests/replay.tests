@@ -166,3 +166,33 @@ test "a log plays a tick for every cell, or is refused at its first error value"
     expect played.map(reading => Cell.reading(reading)) == rows.flat_map(row => row.cells)
   }
 }
+
+type Padding = Int where 0 <= it <= 2
+
+// A spreadsheet's cell, which has spaces around it, and is empty if it has no ticks.
+data Padded { before: Padding, ticks: List<Int?>, after: Padding }
+
+// A note is a cell too, and takes the rest of its row.
+data SheetRow { cells: List<Padded>, note: (Padding, OneLine)? }
+  where not cells.is_empty() or note is not none
+
+fn SheetRow.text(self) -> Text {
+  var cells: List<Text> = @cells.map(cell => {
+    words = recording_of(cell.ticks).trim().replace("\n", " ")
+    " ".repeat(cell.before) + words + " ".repeat(cell.after)
+  })
+
+  if @note is some((indent, remark)) { cells.push(" ".repeat(indent) + "# {remark}") }
+  cells.join("\t")
+}
+
+test "a sheet plays all of its cells, or is refused at its first empty one" (rows: List<SheetRow>) {
+  ending = each("\n", "\r\n", "\r")
+  log = rows.map(row => row.text() + ending).join("")
+  if rows.find_where(row => row.cells.any(cell => cell.ticks.is_empty())) is some(index) {
+    expect FakeSensor.replaying(log) fails BadRecording { line_number } and line_number == index + 1
+  } else {
+    expect FakeSensor.replaying(log).readings
+      == rows.flat_map(row => row.cells.flat_map(cell => cell.ticks))
+  }
+}
