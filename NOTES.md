@@ -21,7 +21,7 @@ None.
 9. Once I've stopped the winch, it doesn't move until I resume it.
 10. No order of stops, resumes and ticks jerks the line, shortens a hold, or gets around any other
     rule.
-11. A recording never loses a tick to a spreadsheet's error value.
+11. A recording never loses a tick to a spreadsheet's error value, or to an empty cell.
 12. The winch is never told to run toward an end faster than its ramp could stop it there, by the
     length that it knows.
 13. It's never told to exceed a top speed.

@@ -239,6 +239,10 @@ test "a reel-in slows as the line loads up" with Motor = FakeMotor {} {
 Your tests can import fakes from the package. A recording has a word for each tick, which is whole
 newtons or `-` for a dropout. A `#` starts a comment if a space, a tab or the end of the line follows
 it. Any other `#` is refused, so change a spreadsheet's `#N/A` to `-`. A blank line is refused too.
+Outside a comment, a tab separates two cells. **A cell that's empty or has only spaces is refused,** even
+at either end of a line, so write `-` for a dropout, and indent with spaces. A cell that holds a comment
+isn't empty.
+
 Remove any column of times from a log, or it's played as tension. A lone `#` is a comment, so a tick
 is lost if a spreadsheet shows its cell that way, as it does in a column that's one character wide.
 

@@ -60,7 +60,8 @@ BadRecording is Shown {
 }
 
 // Reads a recording, which has a word for each tick: whole newtons, or - for a dropout. Words are
-// separated by spaces or lines, and a # starts a comment before a space, a tab or a line's end.
+// separated by spaces, tabs or lines, and a # starts a comment before a space, a tab or a line's
+// end. Outside a comment a tab also separates two cells, and no cell may be empty.
 pub fn FakeSensor.replaying(recording: Str) -> FakeSensor fails BadRecording {
   var readings = List<Newtons?>()
 
@@ -68,10 +69,14 @@ pub fn FakeSensor.replaying(recording: Str) -> FakeSensor fails BadRecording {
   text = recording.replace("\r\n", "\n").replace("\r", "\n")
   for index, line in text.lines() {
     problem = BadRecording { line_number: index + 1 }
-
-    // A logger may write a dropout as a blank line, and skipping it would hide the dropout.
-    if line.is_blank() { fail problem }
     (words, comment) = line.cut('#')
+
+    // A log may have a dropout as a blank line or an empty cell, and skipping it would hide the
+    // dropout. A comment fills the last cell.
+    cells = words.split('\t').list()
+    for column, cell in cells {
+      if cell.is_blank() and (comment is none or column < cells.size - 1) { fail problem }
+    }
 
     // A spreadsheet's error value, such as #N/A, stands for a tick and mustn't pass for a comment.
     if comment?.get(0) is some(next) and next is not ' ' | '\t' { fail problem }

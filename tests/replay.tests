@@ -155,11 +155,16 @@ fn Row.text(self, gap: Str) -> Text {
   }
 }
 
-test "a log plays a tick for every cell, or is refused at its first error value" (rows: List<Row>) {
+// A tab before a comment that's alone on its line leaves an empty cell.
+fn Row.is_refused(self, gap: Str) -> Bool {
+  @cells.any(cell => cell is :error(_, _)) or @text(gap).starts_with("\t")
+}
+
+test "a log plays a tick for every cell, or is refused at its first bad line" (rows: List<Row>) {
   gap = each(" ", "\t")
   ending = each("\n", "\r\n", "\r")
   log = rows.map(row => row.text(gap)).join(ending)
-  if rows.find_where(row => row.cells.any(cell => cell is :error(_, _))) is some(index) {
+  if rows.find_where(row => row.is_refused(gap)) is some(index) {
     expect FakeSensor.replaying(log) fails BadRecording { line_number } and line_number == index + 1
   } else {
     played = FakeSensor.replaying(log).readings
