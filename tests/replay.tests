@@ -1,6 +1,8 @@
 // Uses the fakes as a rig builder would.
 
-import kite_winch { BadRecording, FakeMotor, FakeSensor, Motor, Settings, TensionSensor, Winch }
+import kite_winch {
+  BadRecording, FakeMotor, FakeSensor, Limits, Motor, Settings, TensionSensor, Winch,
+}
 
 const settings = Settings {
   ramp_limit: 100,
@@ -12,6 +14,15 @@ const settings = Settings {
   release_readings: 2,
 }
 
+const limits = Limits {
+  shortest: 5000,
+  longest: 300_000,
+  top_reel_in: 2000,
+  top_payout: 4000,
+  slowing: 50,
+  ticks_per_second: 50,
+}
+
 fn recording_of(readings: [Int?]) -> Text {
   readings.map(reading => if reading is some(tension) { "{tension}\n" } else { "-\n" }).join("")
 }
@@ -21,6 +32,26 @@ test "the sample gust trips the brake as it starts, and the winch recovers" {
   expect motor.first_trip() == 11 and motor.commands[11] == :brake(:gust)
   expect motor.rates()[10..]
     == [-300, 0, 0, 0, 0, 0, 0, 100, 150, 50, -50, -150, -250] + List.filled(5, -300)
+}
+
+test "a replay with limits is refused, and says to leave them out" {
+  _ = kite_winch.replay(
+    Settings { ..settings, limits },
+    kite_winch.sample_gust,
+    -300,
+  ) catch problem {
+    expect "{problem}"
+      == "a recording has no lengths, so a winch with limits would never run. Leave the limits out"
+    return
+  }
+
+  panic("the replay was accepted")
+}
+
+test "a space between thousands makes two ticks, and a gust before the winch has run is no trip" {
+  motor = kite_winch.replay(settings, "500\n500\n1 600\n500", -300)
+  expect motor.commands.size == 5 and motor.first_trip() is none
+  expect kite_winch.replay(settings, "500 1600 1600 1600", -300).first_trip() is none
 }
 
 test "only the long dropout in the sample trips the brake" {
