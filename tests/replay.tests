@@ -48,6 +48,34 @@ test "a replay with limits is refused, and says to leave them out" {
   panic("the replay was accepted")
 }
 
+type Few = Int where 1 <= it <= 5
+type Calm = Int where 0 <= it <= 900
+
+test "a replay that isn't refused reports a gust or a lost signal that follows a calm" (
+  release_readings: Few,
+  signal_timeout: Few,
+  soft_cap: Calm?,
+  calm: Calm,
+  requested: Int,
+) {
+  chosen = Settings {
+    ..settings,
+    release_readings,
+    signal_timeout,
+    soft_cap,
+    limits: each(none, some(limits)),
+  }
+
+  (trouble, delay) = each<(Int?, Int)>((1600, 0), (none, signal_timeout - 1))
+  recording = recording_of(List.filled(10, some(calm)) + List.filled(10, trouble))
+  motor = kite_winch.replay(chosen, recording, requested) catch _ {
+    expect chosen.limits is not none
+    return
+  }
+
+  expect motor.first_trip() == 10 + delay
+}
+
 test "a space between thousands makes two ticks, and a gust before the winch has run is no trip" {
   motor = kite_winch.replay(settings, "500\n500\n1 600\n500", -300)
   expect motor.commands.size == 5 and motor.first_trip() is none
