@@ -264,7 +264,15 @@ test "my tick rides out two missing readings, and brakes on the third"
 
 `sample_gust` and `sample_dropouts` are made up. Load a recording of your own with
 `const storm: Str = embed "storm.txt"`. `FakeMotor` counts each call of `stop` as a tick.
-A recording has no lengths, so give `replay` settings without limits, or the winch stays braked.
+A recording has no lengths, so `replay` refuses settings with limits. Leave the limits out, or write a
+loop of your own over the fakes, and pass `step` a length.
+
+**No trip doesn't always mean all clear:**
+
+- A space between thousands can't be told from any other, so `1 600` is two ticks, of 1 N and 600 N.
+  Write `1600`.
+- A trip is a brake that stops a running winch, so a gust that comes before the winch has run isn't one.
+  `500 1600 1600 1600` has no trip. Begin with enough calm readings to release the brake.
 
 ## What's proved
 

@@ -88,9 +88,20 @@ pub fn FakeSensor.replaying(recording: Str) -> FakeSensor fails BadRecording {
   FakeSensor { readings }
 }
 
-// Plays a whole recording to a new winch, with one request throughout, and returns its motor. A
-// recording has no lengths, so a winch with limits would stay braked.
-pub fn replay(settings: Settings, recording: Str, requested: Rate) -> FakeMotor fails BadRecording {
+pub data NoLengths {}
+
+NoLengths is Shown {
+  fn text(self) -> Text {
+    "a recording has no lengths, so a winch with limits would never run. Leave the limits out"
+  }
+}
+
+// Plays a whole recording to a new winch, with one request throughout, and returns its motor.
+pub fn replay(settings: Settings, recording: Str, requested: Rate) -> FakeMotor
+    fails BadRecording | NoLengths {
+  // A winch that never runs never trips, which would read as all clear.
+  if settings.limits is not none { fail NoLengths {} }
+
   var winch = Winch.new(settings), motor = FakeMotor {}
   sensor = FakeSensor.replaying(recording)
   with Motor = edit motor {

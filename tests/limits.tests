@@ -1,6 +1,9 @@
 // Runs a winch that has limits.
 
-import kite_winch { Cause, Command, End, FakeMotor, Limits, Motor, Settings, Winch }
+import kite_winch {
+  Cause, Command, End, FakeMotor, FakeSensor, Limits, Motor, NoLengths, Settings, TensionSensor,
+  Winch,
+}
 
 with Motor = FakeMotor {}
 
@@ -105,8 +108,15 @@ test "a gust is reported over a lost length, and that over an overload" {
   expect winch.step(tension, -1000) == :brake(cause)
 }
 
-test "a replay gives no lengths, so a winch with limits never runs in one" {
-  expect kite_winch.replay(usual, "500 500 500", 250).commands == List.filled(3, :brake(:no_length))
+test "a replay refuses limits, but a rig's own loop may play a recording with them" {
+  expect kite_winch.replay(usual, "500 500 1600", 250) fails NoLengths {}
+
+  var winch = Winch.new(usual)
+  with TensionSensor = FakeSensor.replaying("500 500 1600") {
+    while not TensionSensor.is_finished() { _ = winch.step(TensionSensor.read(), 250, 5000) }
+  }
+
+  expect Motor.commands == [first, :run(100), :brake(:gust)]
 }
 
 test "a landing eases to rest at the shortest length, and moves away when asked" {
