@@ -72,11 +72,9 @@ pub fn FakeSensor.replaying(recording: Str) -> FakeSensor fails BadRecording {
     (words, comment) = line.cut('#')
 
     // A log may have a dropout as a blank line or an empty cell, and skipping it would hide the
-    // dropout. A comment fills the last cell.
-    cells = words.split('\t').list()
-    for column, cell in cells {
-      if cell.is_blank() and (comment is none or column < cells.size - 1) { fail problem }
-    }
+    // dropout. This takes in a comment's #, since a cell that holds one isn't empty.
+    cells = line.first_bytes(words.size + 1)
+    if cells.split('\t').any(cell => cell.is_blank()) { fail problem }
 
     // A spreadsheet's error value, such as #N/A, stands for a tick and mustn't pass for a comment.
     if comment?.get(0) is some(next) and next is not ' ' | '\t' { fail problem }
