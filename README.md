@@ -149,6 +149,7 @@ test "a resume only starts the winch once its sensor is back" with Motor = FakeM
 }
 ```
 
+- Call it in place of `step` on every tick, such as inside the first example's `run_tick`.
 - A resume is undone if anything calls for the brake after it, as a sensor that's still dead does. The
   crew then has to resume again.
 - A new winch's first tick brakes, so it waits for a resume too.
@@ -330,7 +331,8 @@ In case one of those rules is itself mistaken, these are stated and proved separ
 These are proved of `tick_by_hand`, for a winch in any state ([by_hand.stet](by_hand.stet)):
 
 - Once anything has called for the brake, the winch isn't told to run until a later resume.
-- On a steady line, a resume does start it, after `release_readings` ticks.
+- A resume does start a stopped winch that has had a tick, if its last reading was calm and stays the
+  same. It runs on the last of `release_readings` such ticks. With limits, they need a steady length too.
 
 These are proved too:
 
@@ -349,7 +351,8 @@ These are proved too:
 - They end at `Motor.set`. They don't cover your driver, your tick rate, whether the sensors tell the
   truth, or how fast the real brake bites.
 - **They don't show that a reel-in gains line.** Reeling in raises the tension, and above the cap the
-  winch pays out. In a wind that's often above the cap, it can let out more than it brings in.
+  winch pays out. It can let out more than it brings in if the wind is often above the cap, or is just
+  under it while the request, the top speed or an end keeps the reel-in below the ramp limit.
 - They take each tick to move the line by its whole command, even if it's late or a stop cuts it short.
 - They count ticks, and not time. A loop that runs late ticks back to back rushes the ramp and the
   hold, so drop the missed ones, as the demo does.
@@ -376,8 +379,8 @@ In the limits, `0 <= shortest <= longest <= 100_000_000`, the top speeds are fro
 - The fakes, and reading a recording.
 - That a tick is quick at any limits. Its only loop is a search of 20 passes.
 - That a landing gets all the way to its end, and whether rounding trips the brake on the way.
-- That a soft cap spares the brake on a landing, and loses no line in a wind that's within the cap. Both
-  are tried in simple, steady winds.
+- That a soft cap spares the brake on a landing, and that a fast request gains line in a wind that's
+  within the cap. Both are tried in simple, steady winds.
 - That the compiler refuses a program that copies a `Winch`, builds one without `Winch.new` or sets
   its fields, and one whose driver allocates under those two claims.
 - That the proofs refuse the harmful methods in [test/later_methods.sh](test/later_methods.sh).
