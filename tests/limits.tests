@@ -4,35 +4,12 @@ import kite_winch {
   Cause, Command, End, FakeMotor, FakeSensor, Limits, Motor, NoLengths, Settings, TensionSensor,
   Winch,
 }
+import ./fixtures { first, on_short_line, short_line, usual, widest_line }
 
 with Motor = FakeMotor {}
 
-const limits = Limits {
-  shortest: 1000,
-  longest: 9000,
-  top_reel_in: 300,
-  top_payout: 400,
-  slowing: 50,
-  ticks_per_second: 10,
-}
-
-const usual = Settings {
-  ramp_limit: 100,
-  tension_cap: 900,
-  relief_rate: 150,
-  gust_tension: 1500,
-  gust_rise: 600,
-  signal_timeout: 3,
-  release_readings: 2,
-  lowest_reading: -20,
-  limits,
-}
-
-// What a new winch commands on its first tick.
-const first: Command = :brake(:no_signal)
-
 // Runs a tick for each length, and returns the commands.
-fn feed(
+fn feed_lengths(
   edit winch: Winch,
   lengths: List<Int?>,
   requested: Int,
@@ -57,14 +34,14 @@ fn feed_cut_by(
 }
 
 // Returns a new winch that has had some ticks at a length of 5000, which is far from both ends.
-fn midway(ticks: Size, requested: Int, settings: Settings = usual) -> Winch {
+fn midway(ticks: Size, requested: Int, settings: Settings = on_short_line) -> Winch {
   var winch = Winch.new(settings)
-  _ = feed(edit winch, List.filled(ticks, some(5000)), requested)
+  _ = feed_lengths(edit winch, List.filled(ticks, some(5000)), requested)
   winch
 }
 
 test "the winch ramps up to its top payout speed, and no further" {
-  var winch = Winch.new(usual)
+  var winch = Winch.new(on_short_line)
   expect feed_cut_by(none, edit winch, List.filled(6, some(5000)), 1000)
     == [first, :run(100), :run(200), :run(300), :run(400), :run(400)]
 }
@@ -72,46 +49,46 @@ test "the winch ramps up to its top payout speed, and no further" {
 test "the top speeds hold for the most extreme requests, and for relief" {
   (tension, requested, top) =
     each((500, Int.min_value(), -300), (500, Int.max_value(), 400), (1000, -300, 400))
-  var winch = Winch.new(Settings { ..usual, relief_rate: 5000 })
+  var winch = Winch.new(Settings { ..on_short_line, relief_rate: 5000 })
   for _ in 0..6 { _ = winch.step(tension, requested, 5000) }
   expect Motor.rates()[4..] == [top, top]
 }
 
 test "a winch without limits has no top speed, and ignores lengths" {
-  var winch = Winch.new(Settings { ..usual, limits: none })
+  var winch = Winch.new(usual)
   length: Int? = each(some(5000), some(Int.max_value()), some(Int.min_value()), none)
   expect feed_cut_by(none, edit winch, List.filled(6, length), 1000)
     == [first, :run(100), :run(200), :run(300), :run(400), :run(500)]
 }
 
 test "a new winch brakes until it has a length, and only then counts its hold" {
-  var winch = Winch.new(usual)
-  expect feed(edit winch, [none, none, 5000, 5000], 250)
+  var winch = Winch.new(on_short_line)
+  expect feed_lengths(edit winch, [none, none, 5000, 5000], 250)
     == [:brake(:no_length), :brake(:no_length), :brake(:no_length), :run(100)]
 }
 
 test "a length that's slower than the tick still releases the brake" {
-  var winch = Winch.new(usual)
-  expect feed(edit winch, [5000, none, none, 5030, none, none, none], 250)
+  var winch = Winch.new(on_short_line)
+  expect feed_lengths(edit winch, [5000, none, none, 5030, none, none, none], 250)
     == [first, :run(100), :run(200), :run(250), :run(250), :run(250), :brake(:no_length)]
 }
 
 test "a lost signal is reported over a lost length" {
-  var winch = Winch.new(usual)
+  var winch = Winch.new(on_short_line)
   expect winch.step(none, 250) == :brake(:no_signal)
 }
 
 test "a gust is reported over a lost length, and that over an overload" {
   (tension, cause) = each((1800, Cause.gust), (1000, Cause.no_length))
   var winch = midway(4, -1000)
-  expect feed(edit winch, [none, none], -1000) == [:run(-300), :run(-300)]
+  expect feed_lengths(edit winch, [none, none], -1000) == [:run(-300), :run(-300)]
   expect winch.step(tension, -1000) == :brake(cause)
 }
 
 test "a replay refuses limits, but a rig's own loop may play a recording with them" {
-  expect kite_winch.replay(usual, "500 500 1600", 250) fails NoLengths {}
+  expect kite_winch.replay(on_short_line, "500 500 1600", 250) fails NoLengths {}
 
-  var winch = Winch.new(usual)
+  var winch = Winch.new(on_short_line)
   with TensionSensor = FakeSensor.replaying("500 500 1600") {
     while not TensionSensor.is_finished() { _ = winch.step(TensionSensor.read(), 250, 5000) }
   }
@@ -120,7 +97,7 @@ test "a replay refuses limits, but a rig's own loop may play a recording with th
 }
 
 test "a landing eases to rest at the shortest length, and moves away when asked" {
-  var winch = Winch.new(usual)
+  var winch = Winch.new(on_short_line)
   expect feed_cut_by(none, edit winch, [1165, 1165, 1155, 1135, 1105], -1000)
     == [first, :run(-100), :run(-200), :run(-300), :run(-300)]
   expect feed_cut_by(:shortest, edit winch, [1075, 1050, 1030, 1015, 1005, 1000, 1000], -1000)
@@ -130,21 +107,22 @@ test "a landing eases to rest at the shortest length, and moves away when asked"
 
 // Returns a winch that has just begun to slow for the shortest length.
 fn landing() -> Winch {
-  var winch = Winch.new(usual)
-  expect feed(edit winch, [1165, 1165, 1155, 1135, 1105, 1075], -1000).last() == :run(-250)
+  var winch = Winch.new(on_short_line)
+  expect feed_lengths(edit winch, [1165, 1165, 1155, 1135, 1105, 1075], -1000).last() == :run(-250)
   winch
 }
 
 test "without a length the winch goes on easing by its reckoning, until the timeout" {
   var winch = landing()
-  expect feed(edit winch, [none, none, none, 1015, 1015], -1000)
+  expect feed_lengths(edit winch, [none, none, none, 1015, 1015], -1000)
     == [:run(-200), :run(-150), :brake(:no_length), :brake(:no_length), :run(-100)]
 }
 
 test "reckoning keeps fractions of a millimeter" {
-  var winch = Winch.new(Settings { ..usual, signal_timeout: 100 })
+  var winch = Winch.new(Settings { ..on_short_line, signal_timeout: 100 })
   _ = winch.step(500, 3, 8999)
-  expect feed(edit winch, List.filled(5, none), 3) == [:run(3), :run(3), :run(3), :run(1), :run(0)]
+  expect feed_lengths(edit winch, List.filled(5, none), 3)
+    == [:run(3), :run(3), :run(3), :run(1), :run(0)]
 }
 
 test "a length that jumps is ridden out if the ramp can just stop the line" {
@@ -166,7 +144,7 @@ test "it brakes for the end that the line is heading for, even if the request ha
 }
 
 test "relief runs out of line" {
-  var winch = Winch.new(usual)
+  var winch = Winch.new(on_short_line)
   expect feed_cut_by(none, edit winch, [8970, 8970], -300, tension: 1000) == [first, :run(100)]
   expect feed_cut_by(:longest, edit winch, [8980, 8992, 8999, 9000, 9000], -300, tension: 1000)
     == [:run(116), :run(65), :run(10), :run(0), :run(0)]
@@ -182,16 +160,17 @@ test "a stopped winch reports only the stop, but still takes in its lengths" {
   var winch = midway(2, 250)
   expect winch.command == :run(100)
   winch.stop()
-  expect feed(edit winch, [none, none, 9000], 250) == List.filled(3, :brake(:stopped))
+  expect feed_lengths(edit winch, [none, none, 9000], 250) == List.filled(3, :brake(:stopped))
 
   winch.resume()
-  expect feed(edit winch, [none, none, none], 250)
+  expect feed_lengths(edit winch, [none, none, none], 250)
     == [:brake(:stopped), :run(0), :brake(:no_length)]
 }
 
 test "after a stop neither end cuts the aim, and the last tick's move still counts" {
-  var winch = Winch.new(Settings { ..usual, release_readings: 1 })
-  expect feed(edit winch, [1005, 1005], -1000) == [first, :run(-50)] and winch.cut_by == :shortest
+  var winch = Winch.new(Settings { ..on_short_line, release_readings: 1 })
+  expect feed_lengths(edit winch, [1005, 1005], -1000) == [first, :run(-50)]
+    and winch.cut_by == :shortest
   winch.stop()
   expect winch.cut_by is none
 
@@ -201,30 +180,22 @@ test "after a stop neither end cuts the aim, and the last tick's move still coun
 
 test "however far past an end the line is, it only moves when it's asked back" {
   (length, away) = each((Int.min_value(), 100), (999, 100), (9001, -100), (Int.max_value(), -100))
-  var winch = Winch.new(Settings { ..usual, limits: Limits { ..limits, ticks_per_second: 10_000 } })
+  var winch =
+    Winch.new(Settings { ..usual, limits: Limits { ..short_line, ticks_per_second: 10_000 } })
   expect feed_cut_by(none, edit winch, [length, length], 0) == [first, :run(0)]
   expect winch.step(500, -away, length) == :run(0)
-  expect feed(edit winch, [length, none], away) == [:run(away), :run(away)]
+  expect feed_lengths(edit winch, [length, none], away) == [:run(away), :run(away)]
 }
 
 test "at ends that are equal, the line goes neither way" {
-  var winch = Winch.new(Settings { ..usual, limits: Limits { ..limits, shortest: 9000 } })
-  expect feed(edit winch, [9000, 9000], each(-1000, 1000)) == [first, :run(0)]
+  var winch = Winch.new(Settings { ..usual, limits: Limits { ..short_line, shortest: 9000 } })
+  expect feed_lengths(edit winch, [9000, 9000], each(-1000, 1000)) == [first, :run(0)]
 }
 
 // Trying each speed, or adding up each tick of the slowing, would take far too long to pass.
 test "ticks are quick at the widest limits, with the least slowing" {
-  widest = Limits {
-    shortest: 0,
-    longest: 100_000_000,
-    top_reel_in: 1_000_000,
-    top_payout: 1_000_000,
-    slowing: 1,
-    ticks_per_second: 10_000,
-  }
-
   // The speeds from 499,999 down to 1 take 12,499,975 mm.
-  var winch = Winch.new(Settings { ..usual, ramp_limit: Int.max_value(), limits: widest })
-  commands = feed(edit winch, List.filled(100_000, some(12_499_975)), Int.min_value())
+  var winch = Winch.new(Settings { ..usual, ramp_limit: Int.max_value(), limits: widest_line })
+  commands = feed_lengths(edit winch, List.filled(100_000, some(12_499_975)), Int.min_value())
   expect commands[1..].all(command => command == :run(-499_999))
 }

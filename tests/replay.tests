@@ -1,45 +1,21 @@
 // Uses the fakes as a rig builder would.
 
-import kite_winch {
-  BadRecording, FakeMotor, FakeSensor, Limits, Motor, Settings, TensionSensor, Winch,
-}
-
-const settings = Settings {
-  ramp_limit: 100,
-  tension_cap: 900,
-  relief_rate: 150,
-  gust_tension: 1500,
-  gust_rise: 600,
-  signal_timeout: 3,
-  release_readings: 2,
-}
-
-const limits = Limits {
-  shortest: 5000,
-  longest: 300_000,
-  top_reel_in: 2000,
-  top_payout: 4000,
-  slowing: 50,
-  ticks_per_second: 50,
-}
+import kite_winch { BadRecording, FakeMotor, FakeSensor, Motor, Settings, TensionSensor, Winch }
+import ./fixtures { long_line, on_long_line, usual }
 
 fn recording_of(readings: [Int?]) -> Text {
   readings.map(reading => if reading is some(tension) { "{tension}\n" } else { "-\n" }).join("")
 }
 
 test "the sample gust trips the brake as it starts, and the winch recovers" {
-  motor = kite_winch.replay(settings, kite_winch.sample_gust, -300)
+  motor = kite_winch.replay(usual, kite_winch.sample_gust, -300)
   expect motor.first_trip() == 11 and motor.commands[11] == :brake(:gust)
   expect motor.rates()[10..]
     == [-300, 0, 0, 0, 0, 0, 0, 100, 150, 50, -50, -150, -250] + List.filled(5, -300)
 }
 
 test "a replay with limits is refused, and says to leave them out" {
-  _ = kite_winch.replay(
-    Settings { ..settings, limits },
-    kite_winch.sample_gust,
-    -300,
-  ) catch problem {
+  _ = kite_winch.replay(on_long_line, kite_winch.sample_gust, -300) catch problem {
     expect "{problem}"
       == "a recording has no lengths, so a winch with limits would never run. Leave the limits out"
     return
@@ -59,11 +35,11 @@ test "a replay that isn't refused reports a gust or a lost signal that follows a
   requested: Int,
 ) {
   chosen = Settings {
-    ..settings,
+    ..usual,
     release_readings,
     signal_timeout,
     soft_cap,
-    limits: each(none, some(limits)),
+    limits: each(none, some(long_line)),
   }
 
   (trouble, delay) = each<(Int?, Int)>((1600, 0), (none, signal_timeout - 1))
@@ -77,29 +53,29 @@ test "a replay that isn't refused reports a gust or a lost signal that follows a
 }
 
 test "a space between thousands makes two ticks, and a gust before the winch has run is no trip" {
-  motor = kite_winch.replay(settings, "500\n500\n1 600\n500", -300)
+  motor = kite_winch.replay(usual, "500\n500\n1 600\n500", -300)
   expect motor.commands.size == 5 and motor.first_trip() is none
-  expect kite_winch.replay(settings, "500 1600 1600 1600", -300).first_trip() is none
+  expect kite_winch.replay(usual, "500 1600 1600 1600", -300).first_trip() is none
 }
 
 test "only the long dropout in the sample trips the brake" {
-  motor = kite_winch.replay(settings, kite_winch.sample_dropouts, 300)
+  motor = kite_winch.replay(usual, kite_winch.sample_dropouts, 300)
   expect motor.first_trip() == 12 and motor.commands[12] == :brake(:no_signal)
   expect motor.rates()[20..24] == [0, 100, 200, 300]
 }
 
 test "the brake that a winch starts with isn't a trip" {
-  expect kite_winch.replay(settings, each("", "- - 500 500 500"), 300).first_trip() is none
+  expect kite_winch.replay(usual, each("", "- - 500 500 500"), 300).first_trip() is none
 }
 
 test "of several trips, the first is reported" {
-  motor = kite_winch.replay(settings, "500 500 1600 500 500 - - -", 300)
+  motor = kite_winch.replay(usual, "500 500 1600 500 500 - - -", 300)
   expect motor.commands[6..] == [:run(300), :brake(:no_signal)]
   expect motor.first_trip() == 2
 }
 
 test "the fake motor counts a stop as a tick" with Motor = FakeMotor {} {
-  var winch = Winch.new(settings)
+  var winch = Winch.new(usual)
   for _ in 0..2 { _ = winch.step(500, 300) }
   winch.stop()
   expect Motor.rates() == [0, 100, 0] and Motor.first_trip() == 2
@@ -110,7 +86,7 @@ test "a replay gives the commands that the winch itself would" (
   requested: Int,
 ) with Motor = FakeMotor {} {
   // With no limit on the ramp, the whole request shows in the commands.
-  chosen = Settings { ..settings, ramp_limit: each(100, Int.max_value()) }
+  chosen = Settings { ..usual, ramp_limit: each(100, Int.max_value()) }
   var winch = Winch.new(chosen)
   commands = readings.map(reading => winch.step(reading, requested))
   expect kite_winch.replay(chosen, recording_of(readings), requested).commands == commands
@@ -131,7 +107,7 @@ test "the sensor plays every tick of an hour at 50 Hz, and then stays silent" {
 
 test "a rig's own loop runs against both fakes"
     with Motor = FakeMotor {}, TensionSensor = FakeSensor.replaying("500 500 - 1600") {
-  var winch = Winch.new(settings)
+  var winch = Winch.new(usual)
   while not TensionSensor.is_finished() { _ = winch.step(TensionSensor.read(), 300) }
   expect Motor.commands == [:brake(:no_signal), :run(100), :run(200), :brake(:gust)]
   expect TensionSensor.read() is none
