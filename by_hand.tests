@@ -64,3 +64,15 @@ test "an overload and the end of the line wait for the crew too" {
   expect ticks_by_hand(edit winch, 1, tension, length) == [:brake(cause)]
   expect_wait_for_hand(edit winch, 100_000)
 }
+
+test "even with the shortest hold, an overload waits for a resume before it's relieved" {
+  var winch = Winch.new(Settings { ..usual, release_readings: 1 })
+  expect ticks_by_hand(edit winch, 2, 500) == [:brake(:no_signal), :brake(:stopped)]
+
+  winch.resume()
+  expect ticks_by_hand(edit winch, 2, 500) == [:run(-100), :run(-200)]
+  expect ticks_by_hand(edit winch, 2, 901) == [:brake(:overload), :brake(:stopped)]
+
+  winch.resume()
+  expect ticks_by_hand(edit winch, 1, 901) == [:run(100)]
+}

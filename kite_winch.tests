@@ -76,6 +76,14 @@ test "a sharp rise brakes at once, even across a dropout" {
   expect feed_readings(edit winch, [0, 600, 0, none, 601], 300)[3..] == [:run(300), :brake(:gust)]
 }
 
+test "a faulty reading isn't where a rise starts, but the lowest valid one is" {
+  (low, high, expected) =
+    each((-21, 1100, Command.run(250)), (-21, 1101, :brake(:gust)), (-20, 581, :brake(:gust)))
+  var winch = Winch.new(usual)
+  expect feed_readings(edit winch, [500, 500, low, high], 250)
+    == [:brake(:no_signal), :run(100), :run(200), expected]
+}
+
 test "a first reading isn't a rise, and nor is a fall" {
   var winch = Winch.new(usual)
   expect feed_readings(edit winch, [900, 0], 300) == [:brake(:no_signal), :run(100)]

@@ -5,19 +5,56 @@ import unix
 
 with Signals = sockets.FakeSignals.new()
 
+const whole_run = """
+  00   500 N  brake (no_signal)
+  01   500 N  -100 mm/s
+  02   550 N  -200 mm/s
+  03   600 N  -300 mm/s
+  04   650 N  -300 mm/s
+  05   650 N  -300 mm/s
+  06   650 N  -300 mm/s
+  07  1850 N  brake (gust)
+  08  1700 N  brake (gust)
+  09  1700 N  brake (gust)
+  10   500 N  brake (gust)
+  11   500 N  -100 mm/s
+  12   550 N  -200 mm/s
+  13   600 N  -300 mm/s
+  14   650 N  -300 mm/s
+  15   650 N  -300 mm/s
+  16  1090 N  brake (overload)
+  17   940 N  brake (overload)
+  18   940 N  100 mm/s
+  19   890 N  0 mm/s
+  20   940 N  100 mm/s
+  21   890 N  0 mm/s
+  22   940 N  100 mm/s
+  23   890 N  0 mm/s
+  24   500 N  -100 mm/s
+  25   550 N  -200 mm/s
+  26   600 N  -300 mm/s
+  27   650 N  -300 mm/s
+  28   650 N  -300 mm/s
+  29   650 N  -300 mm/s
+  30       -  -300 mm/s
+  31       -  -300 mm/s
+  32       -  brake (no_signal)
+  33       -  brake (no_signal)
+  34       -  brake (no_signal)
+  35   500 N  brake (no_signal)
+  36   500 N  -100 mm/s
+  37   550 N  -200 mm/s
+  38   600 N  -300 mm/s
+  39   650 N  -300 mm/s
+  """
+
 test "the demo brakes for each cause, and keeps to its tick rate" {
   var stdout = FakeStdout.new()
   started = Clock.monotonic()
   with Console = edit stdout, Log = FakeLog.new() { main() }
   expect Clock.monotonic() - started == 800ms
 
-  printed = stdout.out.utf8_lossy()
-  lines = printed.lines()
-  expect lines.size == 40
-  expect lines[7] == "07  1850 N  brake (gust)"
-  expect lines[16] == "16  1090 N  brake (overload)"
-  expect lines[32] == "32       -  brake (no_signal)"
-  expect lines[39] == "39   650 N  -300 mm/s"
+  expect stdout.out.utf8_lossy() == "{whole_run}\n"
   expect Motor.set.calls.size == 41 and Motor.set.calls[40].args.command == :brake(:stopped)
 }
 

@@ -1,7 +1,7 @@
 // Rehearses landings with the fake drum, as a rig builder would.
 
 import kite_winch { Command, FakeDrum, Limits, Motor, Settings, Winch }
-import ./fixtures { long_line, on_long_line, usual, widest_line }
+import ./fixtures { first, long_line, on_long_line, on_short_line, short_line, usual, widest_line }
 
 test "the drum keeps fractions, and reports the nearest millimeter"
     with Motor = FakeDrum.new(0, 10) {
@@ -43,7 +43,7 @@ fn rehearse(
 
 test "a landing from 200 m ends at rest on the shortest length" {
   rows = rehearse(on_long_line, 200_000, 6000, -3000, _ => 500)
-  expect rows[0].command == :brake(:no_signal)
+  expect rows[0].command == first
   expect rows[1..].all(row => row.command is :run(rate) and rate >= -2000 and row.length >= 5000)
   expect rows.last() == Row { command: :run(0), length: 5000 }
 }
@@ -62,6 +62,17 @@ test "a strong wind only pays out as far as the longest length" {
   rows = rehearse(on_long_line, 290_000, 6000, -3000, _ => 1000)
   expect rows[1..].all(row => row.command is :run(rate) and rate >= 0 and row.length <= 300_000)
   expect rows.last() == Row { command: :run(0), length: 300_000 }
+}
+
+test "a payout between the caps eases to the longest length"
+    with Motor = FakeDrum.new(8900, short_line.ticks_per_second) {
+  var winch = Winch.new(Settings { ..on_short_line, soft_cap: 700 })
+  expect winch.step(850, 1000, Motor.length()) == first
+  for rate in [100, 200, 240, 190, 140, 90, 40, 0] {
+    expect winch.step(850, 1000, Motor.length()) == :run(rate) and winch.cut_by == :longest
+  }
+
+  expect Motor.length() == 9000
 }
 
 test "the longest line lands from the highest speed" {
@@ -96,7 +107,7 @@ test "a wind that holds the line near the cap makes for a slow landing" {
 test "a wind just under the cap doesn't take line from a landing" {
   rows = land_in_wind(Settings { ..on_long_line, soft_cap: 700 }, 899)
   expect rows.last()?.length == 85_000
-  expect rows[0].command == :brake(:no_signal)
+  expect rows[0].command == first
   for tick in 1..rows.size {
     expect rows[tick].command == :run(if tick % 2 == 1 { -100 } else { 0 })
   }

@@ -150,6 +150,12 @@ test "relief runs out of line" {
     == [:run(116), :run(65), :run(10), :run(0), :run(0)]
 }
 
+test "a length that's lost during relief brakes the winch, which then relieves again" {
+  var winch = Winch.new(on_short_line)
+  expect feed_lengths(edit winch, [5000, 5000, none, none, none, 5040, 5040], -300, tension: 1000)
+    == [first, :run(100), :run(150), :run(150), :brake(:no_length), :brake(:no_length), :run(100)]
+}
+
 test "a gust and an overload are each reported over the end of the line" {
   (tension, cause) = each((500, Cause.end_of_line), (1000, Cause.overload), (1800, Cause.gust))
   var winch = midway(4, -1000)

@@ -1,6 +1,8 @@
 // Uses the fakes as a rig builder would.
 
-import kite_winch { BadRecording, FakeMotor, FakeSensor, Motor, Settings, TensionSensor, Winch }
+import kite_winch {
+  BadRecording, FakeMotor, FakeSensor, Motor, NoLengths, Settings, TensionSensor, Winch,
+}
 import ./fixtures { long_line, on_long_line, usual }
 
 fn recording_of(readings: [Int?]) -> Text {
@@ -12,6 +14,17 @@ test "the sample gust trips the brake as it starts, and the winch recovers" {
   expect motor.first_trip() == 11 and motor.commands[11] == :brake(:gust)
   expect motor.rates()[10..]
     == [-300, 0, 0, 0, 0, 0, 0, 100, 150, 50, -50, -150, -250] + List.filled(5, -300)
+}
+
+test "with a soft cap, a replay eases off until the sample gust trips it" {
+  motor = kite_winch.replay(Settings { ..usual, soft_cap: 500 }, kite_winch.sample_gust, -300)
+  expect motor.rates()[..12] == [0, -100, -200, -296, -277, -288, -300, -281, -270, -255, -195, 0]
+  expect motor.first_trip() == 11
+}
+
+test "a replay refuses a bad recording, but refuses limits first" {
+  expect kite_winch.replay(usual, "500\noops", -300) fails BadRecording { line_number: 2 }
+  expect kite_winch.replay(on_long_line, each("500\noops", ""), -300) fails NoLengths {}
 }
 
 test "a replay with limits is refused, and says to leave them out" {
@@ -121,6 +134,11 @@ test "a recording may have comments, tabs, negative readings and Windows line en
 test "a bare carriage return ends a line, so a comment can't swallow the ticks after it" {
   expect FakeSensor.replaying("# Tuesday\r5 # slack\r-\r1600\r").readings == [5, none, 1600]
   expect FakeSensor.replaying("500\r\r500") fails BadRecording { line_number: 2 }
+}
+
+test "line endings may be mixed, but LF and then CR is two of them" {
+  expect FakeSensor.replaying("500\r\n510\r520\n530\r").readings == [500, 510, 520, 530]
+  expect FakeSensor.replaying("500\r\n510\r520\n\r530") fails BadRecording { line_number: 4 }
 }
 
 test "a line that might hide a tick is refused" {

@@ -59,6 +59,17 @@ test "through a dropout, the last valid reading sets the share" {
     == [first, :run(-100), :run(-100), :run(-100), :brake(:no_signal)]
 }
 
+test "after a stop, the winch ramps from rest to its share" {
+  var winch = Winch.new(softened)
+  expect feed_readings(edit winch, List.filled(5, some(700)), -600).last() == :run(-400)
+  winch.stop()
+  expect winch.step(800, -600) == :brake(:stopped)
+
+  winch.resume()
+  expect feed_readings(edit winch, [800, none, 800, none, none, 800], -600)
+    == [:brake(:stopped), :brake(:stopped), :run(-100), :run(-200), :run(-300), :run(-300)]
+}
+
 test "the share is of the top speed, and an end only cuts the aim if it cuts the share" {
   var winch = Winch.new(Settings { ..softened, limits: short_line })
   commands = [(700, 5000), (700, 5000), (700, 5000), (800, 5000), (800, 1030)].map(
