@@ -2,6 +2,23 @@
 // proved.stet's proofs, and none of its rules is stated by them.
 part of proved
 
+// Makes one call, and returns the command that's then in force.
+fn play(edit winch: Winch, event: Event) -> Command {
+  claim result == winch.command and winch.settings == old winch.settings
+  claim Motor.set.calls.map(call => call.args.command)
+    == if event is :resume { [] } else { [result] }
+  claim takes_in(old winch, event, winch)
+  claim decides(old winch, event, winch)
+
+  match event {
+    :tick(tick) => return winch.step(tick.reading, tick.requested, tick.length)
+    :stop => winch.stop()
+    :resume => winch.resume()
+  }
+
+  winch.command
+}
+
 // What one event does to a winch's knowledge of its line.
 spec fn takes_in(before: Winch, event: Event, after: Winch) -> Bool {
   settings = before.settings
