@@ -77,23 +77,19 @@ spec fn decides(before: Winch, event: Event, after: Winch) -> Bool {
   }
 
   length = scaled_measurement(settings, event) else before.scaled_length
-  is_over_cap = after.tension is some(n) and n > settings.tension_cap
-  wanted = if is_over_cap { max(tick.requested, settings.relief_rate) } else { tick.requested }
-  share = share_at(settings, after.tension, within_top_speed(settings, wanted))
-  aim = eased(settings, length, share)
   rate_before = rate_of(before.command)
-  rate = max(rate_before - settings.ramp_limit, min(aim, rate_before + settings.ramp_limit))
-  if is_over_cap and rate_before < -settings.ramp_limit { return is_tripped(after, :overload) }
-  if not can_stop(settings, length, rate) {
+  if is_overload(settings, after.tension, rate_before) { return is_tripped(after, :overload) }
+
+  course = course_for(settings, tick.requested, after.tension, length, rate_before)
+  if not can_stop(settings, length, course.rate) {
     return rate_before != 0 and is_tripped(after, :end_of_line)
   }
 
   after.command is :run(sent)
-    and sent == rate
-    and (rate >= 0 or not is_over_cap)
+    and sent == course.rate
+    and (sent >= 0 or not is_over_cap(settings, after.tension))
     and after.readings_to_release == 0
-    and (after.cut_by == :shortest) == (aim > share)
-    and (after.cut_by == :longest) == (aim < share)
+    and names_its_cut(course, after.cut_by)
 }
 
 spec fn is_tripped(winch: Winch, cause: Cause) -> Bool {
@@ -106,7 +102,6 @@ spec fn has_seen(winch: Winch, settings: Settings, events: [Event], commands: [C
 
   readings_owed = settings.release_readings - readings_since_trip(settings, events, commands)
   is_held = readings_owed > 0 or tick_count(events) <= 1
-  is_over_cap = winch.tension is some(tension) and tension > settings.tension_cap
   cause = latest_trip(settings, events, commands)
 
   winch.settings == settings
@@ -120,7 +115,7 @@ spec fn has_seen(winch: Winch, settings: Settings, events: [Event], commands: [C
     and winch.readings_to_release == max(readings_owed, 0)
     and winch.has_started == (tick_count(events) > 0)
     and winch.is_stopped == is_stopped(events)
-    and (rate_of(winch.command) >= 0 or not is_over_cap)
+    and (rate_of(winch.command) >= 0 or not is_over_cap(settings, winch.tension))
     and if is_held { winch.command == :brake(cause) } else { winch.command is :run(_) }
 }
 

@@ -33,24 +33,30 @@ pub fn run(settings: Settings, events: [Event], edit cut_by: End?) -> List<Comma
   spec rate = rate_of(command)
   spec rate_before = rate_of(command_before)
   spec is_braked = command is :brake(_)
-  spec is_over_cap = latest_tension(settings, events) is some(n) and n > settings.tension_cap
+  spec tension = latest_tension(settings, events)
   spec length = known_length(settings, events, commands_before)
+
+  // SPEC.md's rules come first. Its last one, about memory, is a claim on `Winch.step`.
+  // The rate changes by at most the ramp limit per tick, unless the winch brakes.
+  claim is_braked or (rate - rate_before).abs() <= settings.ramp_limit
+
+  // It never reels in while the tension is above the cap.
+  claim if is_over_cap(settings, tension) { rate >= 0 }
+
+  // It brakes on the tick of a gust, and a fixed number of ticks after the last valid reading.
+  claim if ends_in_gust(settings, events) { is_braked }
+  claim if silent_ticks(settings, events) >= settings.signal_timeout { is_braked }
 
   // A stop holds until a resume, which leaves the motor as it was.
   claim if is_stopped(events) { command == :brake(:stopped) }
   claim if event is :resume { command == command_before }
 
-  // The line is never jerked, or reeled in above the cap.
-  claim is_braked or (rate - rate_before).abs() <= settings.ramp_limit
-  claim if is_over_cap { rate >= 0 }
-
-  // It's never run above a top speed, or toward an end faster than the ramp could stop it there.
+  // The line never runs above a top speed, or toward an end faster than the ramp could stop it.
   claim if settings.limits is some(limits) { -limits.top_reel_in <= rate <= limits.top_payout }
   claim if event is :tick(_) { can_stop(settings, length, rate) }
 
-  // A gust, a lost signal, a lost length or a stop puts the brake on until the line has been calm.
-  claim if ends_in_gust(settings, events) { is_braked }
-  claim if silent_ticks(settings, events) >= settings.signal_timeout { is_braked }
+  // A lost length puts the brake on too. After that, a gust, a lost signal or a stop, it stays on
+  // until the line has been calm.
   claim if has_lost_length(settings, events) { is_braked }
   claim if calm_readings(settings, events) < settings.release_readings { is_braked }
 
@@ -58,7 +64,7 @@ pub fn run(settings: Settings, events: [Event], edit cut_by: End?) -> List<Comma
   // couldn't stop the line by an end.
   claim if command_before is :run(_) and calm_readings(settings, events) > 0 {
     is_braked
-      == ((is_over_cap and rate_before < -settings.ramp_limit)
+      == (is_overload(settings, tension, rate_before)
         or overruns(settings, events, commands_before))
   }
 
@@ -81,12 +87,8 @@ pub fn run(settings: Settings, events: [Event], edit cut_by: End?) -> List<Comma
   // and the ramp allow. It reports an end only if that cut the aim further than both the top speed
   // and the soft cap did.
   claim if event is :tick(tick) and not is_braked {
-    wanted = if is_over_cap { max(tick.requested, settings.relief_rate) } else { tick.requested }
-    share = share_at(settings, latest_tension(settings, events), within_top_speed(settings, wanted))
-    aim = eased(settings, length, share)
-    rate == max(rate_before - settings.ramp_limit, min(aim, rate_before + settings.ramp_limit))
-      and (cut_by == :shortest) == (aim > share)
-      and (cut_by == :longest) == (aim < share)
+    course = course_for(settings, tick.requested, tension, length, rate_before)
+    rate == course.rate and names_its_cut(course, cut_by)
   }
 
   claim if is_braked { cut_by is none }

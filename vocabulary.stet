@@ -41,6 +41,15 @@ spec fn latest_tension(settings: Settings, events: [Event]) -> Newtons? {
   valid_reading(settings, last) else latest_tension(settings, events[..events.size - 1])
 }
 
+spec fn is_over_cap(settings: Settings, tension: Newtons?) -> Bool {
+  tension is some(n) and n > settings.tension_cap
+}
+
+// Whether the tension is above the cap, and the ramp couldn't end this reel-in in one tick.
+spec fn is_overload(settings: Settings, tension: Newtons?, rate_before: Int) -> Bool {
+  is_over_cap(settings, tension) and rate_before < -settings.ramp_limit
+}
+
 spec fn ends_in_gust(settings: Settings, events: [Event]) -> Bool {
   last = events.last() else return false
   tension = valid_reading(settings, last) else return false
@@ -111,6 +120,36 @@ spec fn can_stop(settings: Settings, length: Int, rate: Int) -> Bool {
   rate == 0 or easing.travel(rate.abs(), settings.ramp_limit) <= room_ahead(limits, length, rate)
 }
 
+// What a running winch works out on a tick: its aim before and after easing to an end, and the rate
+// that the ramp then allows.
+spec data Course { before_easing: Int, aim: Int, rate: Int }
+
+// The way from a request to a rate, in README.md's order.
+spec fn course_for(
+  settings: Settings,
+  requested: Int,
+  tension: Newtons?,
+  length: Int,
+  rate_before: Int,
+) -> Course {
+  wanted = if is_over_cap(settings, tension) {
+    max(requested, settings.relief_rate)
+  } else {
+    requested
+  }
+
+  before_easing = share_at(settings, tension, within_top_speed(settings, wanted))
+  aim = eased(settings, length, before_easing)
+  rate = max(rate_before - settings.ramp_limit, min(aim, rate_before + settings.ramp_limit))
+  Course { before_easing, aim, rate }
+}
+
+// Whether `cut_by` is the end that easing slowed the aim for, or none if it didn't.
+spec fn names_its_cut(course: Course, cut_by: End?) -> Bool {
+  (cut_by == :shortest) == (course.aim > course.before_easing)
+    and (cut_by == :longest) == (course.aim < course.before_easing)
+}
+
 spec fn within_top_speed(settings: Settings, rate: Int) -> Int {
   limits = settings.limits else return rate
   max(-limits.top_reel_in, min(rate, limits.top_payout))
@@ -144,12 +183,8 @@ spec fn overruns(settings: Settings, events: [Event], earlier: [Command]) -> Boo
   :tick(tick) = events[earlier.size] else return false
   before = rate_of(latest_command(earlier))
   length = known_length(settings, events, earlier)
-  is_over_cap = latest_tension(settings, events) is some(n) and n > settings.tension_cap
-  wanted = if is_over_cap { max(tick.requested, settings.relief_rate) } else { tick.requested }
-  share = share_at(settings, latest_tension(settings, events), within_top_speed(settings, wanted))
-  aim = eased(settings, length, share)
-  rate = max(before - settings.ramp_limit, min(aim, before + settings.ramp_limit))
-  before != 0 and not can_stop(settings, length, rate)
+  course = course_for(settings, tick.requested, latest_tension(settings, events), length, before)
+  before != 0 and not can_stop(settings, length, course.rate)
 }
 
 // The valid readings since the last gust, lost signal or lost length, and since the last stop was
@@ -175,8 +210,7 @@ spec fn trip(settings: Settings, events: [Event], earlier: [Command]) -> Cause? 
   if ends_in_gust(settings, events) { return :gust }
   if silent_ticks(settings, events) >= settings.signal_timeout { return :no_signal }
   if has_lost_length(settings, events) { return :no_length }
-  is_over_cap = latest_tension(settings, events) is some(n) and n > settings.tension_cap
-  if is_over_cap and rate_of(latest_command(earlier)) < -settings.ramp_limit {
+  if is_overload(settings, latest_tension(settings, events), rate_of(latest_command(earlier))) {
     :overload
   } else if overruns(settings, events, earlier) {
     :end_of_line
