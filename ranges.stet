@@ -20,6 +20,16 @@ pub proof fn settings_are_in_range(settings: Settings) {
   }
 }
 
+// The fields of Limits, with no ranges on them.
+pub data UncheckedLimits {
+  shortest: Int,
+  longest: Int,
+  top_reel_in: Int,
+  top_payout: Int,
+  slowing: Int,
+  ticks_per_second: Int,
+}
+
 // All other settings are accepted, so the claims about a run leave none of them out.
 pub fn start_winch(
   ramp_limit: Int,
@@ -30,10 +40,21 @@ pub fn start_winch(
   signal_timeout: Int,
   release_readings: Int,
   lowest_reading: Int,
+  limits: UncheckedLimits?,
+  soft_cap: Int?,
 ) -> Winch {
   require lowest_reading <= tension_cap <= gust_tension
   require ramp_limit >= 1 and signal_timeout >= 1 and release_readings >= 1
   require relief_rate >= 0 and gust_rise >= 0
+  require if limits is some(given) {
+    0 <= given.shortest <= given.longest <= 100_000_000
+      and 1 <= given.top_reel_in <= 1_000_000
+      and 1 <= given.top_payout <= 1_000_000
+      and 1 <= given.slowing <= ramp_limit
+      and 1 <= given.ticks_per_second <= 10_000
+  }
+
+  require if soft_cap is some(given) { lowest_reading <= given <= tension_cap }
 
   claim never panics
 
@@ -46,34 +67,14 @@ pub fn start_winch(
     signal_timeout,
     release_readings,
     lowest_reading,
+    limits: limits.map(given => Limits {
+      shortest: given.shortest,
+      longest: given.longest,
+      top_reel_in: given.top_reel_in,
+      top_payout: given.top_payout,
+      slowing: given.slowing,
+      ticks_per_second: given.ticks_per_second,
+    }),
+    soft_cap,
   })
-}
-
-// So are all other limits.
-pub fn start_winch_with_limits(
-  settings: Settings,
-  shortest: Int,
-  longest: Int,
-  top_reel_in: Int,
-  top_payout: Int,
-  slowing: Int,
-  ticks_per_second: Int,
-) -> Winch {
-  require 0 <= shortest <= longest <= 100_000_000
-  require 1 <= top_reel_in <= 1_000_000 and 1 <= top_payout <= 1_000_000
-  require 1 <= slowing <= settings.ramp_limit and 1 <= ticks_per_second <= 10_000
-
-  claim never panics
-
-  limits = Limits { shortest, longest, top_reel_in, top_payout, slowing, ticks_per_second }
-  Winch.new(Settings { ..settings, limits })
-}
-
-// And so are all other soft caps.
-pub fn start_winch_with_soft_cap(settings: Settings, soft_cap: Int) -> Winch {
-  require settings.lowest_reading <= soft_cap <= settings.tension_cap
-
-  claim never panics
-
-  Winch.new(Settings { ..settings, soft_cap })
 }
