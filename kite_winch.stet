@@ -89,6 +89,9 @@ pub unique type Winch {
   pub readonly settings: Settings,
   // The latest command.
   pub readonly command: Command,
+  // The end, if either, that cut the latest tick's aim further than the top speed and the soft cap
+  // did.
+  pub readonly cut_by: End?,
   // The latest valid reading.
   pub readonly tension: Newtons?,
   // How many more ticks without a valid reading it takes to lose the signal.
@@ -97,9 +100,6 @@ pub unique type Winch {
   // mm times the ticks per second, so that no fraction is lost. It's 0 until there has been a
   // length.
   pub readonly scaled_length: i128,
-  // The end, if either, that cut the latest tick's aim further than the top speed and the soft cap
-  // did.
-  pub readonly cut_by: End?,
   // How many more ticks without a length it takes to lose that. Without limits, it stays at 0.
   pub readonly ticks_to_length_timeout: Int where it >= 0,
   // How many more calm readings it takes to release the brake.
@@ -109,20 +109,29 @@ pub unique type Winch {
   // Whether it has been stopped, and not yet resumed.
   pub readonly is_stopped: Bool,
 }
+  // The brake is on until the first tick, through a hold, and while the winch is stopped. A stop
+  // keeps the whole hold for after its resume.
   claim if @readings_to_release > 0 or not @has_started { @command is :brake(_) }
+  claim if @is_stopped {
+    @command == :brake(:stopped) and @readings_to_release == @settings.release_readings
+  }
+
+  // No timeout or hold lasts longer than its setting.
   claim @ticks_to_timeout <= @settings.signal_timeout
   claim @ticks_to_length_timeout <= @settings.signal_timeout
   claim @readings_to_release <= @settings.release_readings
+
+  // A braked winch has no aim for an end to cut.
+  claim if @command is :brake(_) { @cut_by is none }
+
+  // The rate is within the top speeds, so it's a speed that easing.stet can work with.
   claim if @settings.limits is some(limits) {
     -limits.top_reel_in <= @command.rate() <= limits.top_payout
   }
 
-  // A length times the ticks per second is within this, and no move takes the line past an end.
+  // The reckoning can't overflow. A length times the ticks per second is within this, and no move
+  // takes the line past an end.
   claim -(1 << 77) <= @scaled_length <= 1 << 77
-  claim if @command is :brake(_) { @cut_by is none }
-  claim if @is_stopped {
-    @command == :brake(:stopped) and @readings_to_release == @settings.release_readings
-  }
 
   // A run is only proved for calls of `step`, `stop` and `resume`. The claims from here on cover
   // any later method too. These keep it in line with the motor.
@@ -170,10 +179,10 @@ pub fn Winch.new(settings: Settings) -> Winch {
   Winch {
     settings,
     command: :brake(:no_signal),
+    cut_by: none,
     tension: none,
     ticks_to_timeout: 0,
     scaled_length: 0,
-    cut_by: none,
     ticks_to_length_timeout: 0,
     readings_to_release: settings.release_readings,
     has_started: false,
@@ -199,7 +208,14 @@ pub fn Winch.step(
   claim if @tension is some(tension) and tension > @settings.tension_cap { result.rate() >= 0 }
 
   @take_in_length(length)
-  @advance(reading, requested)
+  kind = @take_in_reading(reading)
+  if @cause_to_brake(kind) is some(cause) {
+    @brake(cause)
+  } else {
+    if kind is :calm { @count_down_hold() }
+    if @readings_to_release == 0 and @has_started { @follow(requested) }
+  }
+
   Motor.set(@command)
   @has_started = true
   @command
@@ -243,29 +259,41 @@ fn Winch.take_in_length(edit self, length: Millimeters?) {
   }
 }
 
-// Takes in one tick's reading and request, and decides its command.
-fn Winch.advance(edit self, reading: Newtons?, requested: Rate) {
-  var has_gust = false
+// A faulty reading counts as missing.
+type ReadingKind = missing | calm | gust
+
+fn Winch.take_in_reading(edit self, reading: Newtons?) -> ReadingKind {
   if reading is some(tension) and tension >= @settings.lowest_reading {
-    has_gust = @is_gust(tension)
+    kind: ReadingKind = if @is_gust(tension) { :gust } else { :calm }
     @tension = tension
     @ticks_to_timeout = @settings.signal_timeout
-    if @readings_to_release > 0 and not @is_stopped { @readings_to_release -= 1 }
-  } else if @ticks_to_timeout > 0 {
-    @ticks_to_timeout -= 1
+    return kind
   }
 
-  if @is_stopped {
-    @brake(:stopped)
-  } else if has_gust {
-    @brake(:gust)
-  } else if @ticks_to_timeout == 0 {
-    @brake(:no_signal)
-  } else if @settings.limits is not none and @ticks_to_length_timeout == 0 {
-    @brake(:no_length)
-  } else if @readings_to_release == 0 and @has_started {
-    @follow(requested)
-  }
+  if @ticks_to_timeout > 0 { @ticks_to_timeout -= 1 }
+  :missing
+}
+
+// A rise across a dropout isn't spread over its ticks, since it may all have come in one of them.
+fn Winch.is_gust(self, tension: Newtons) -> Bool {
+  tension > @settings.gust_tension
+    or (@tension is some(previous) and i128(tension) - previous > @settings.gust_rise)
+}
+
+// The first thing that calls for the brake, whatever is requested. The other two causes depend on
+// the rate, so `follow` finds those.
+fn Winch.cause_to_brake(self, reading: ReadingKind) -> Cause? {
+  if @is_stopped { return :stopped }
+  if reading is :gust { return :gust }
+  if @ticks_to_timeout == 0 { return :no_signal }
+  if @settings.limits is not none and @ticks_to_length_timeout == 0 { return :no_length }
+  none
+}
+
+fn Winch.count_down_hold(edit self) {
+  proved require not @is_stopped
+
+  if @readings_to_release > 0 { @readings_to_release -= 1 }
 }
 
 // Ramps toward the request, as far as the caps and the limits allow. It brakes if the ramp would
@@ -336,12 +364,6 @@ fn Winch.room(self, limits: Limits, end: End) -> i128 {
 // Either end will do for a rate of 0, since rest always fits.
 fn end_ahead(rate: Rate) -> End {
   if rate < 0 { :shortest } else { :longest }
-}
-
-// A rise across a dropout isn't spread over its ticks, since it may all have come in one of them.
-fn Winch.is_gust(self, tension: Newtons) -> Bool {
-  tension > @settings.gust_tension
-    or (@tension is some(previous) and i128(tension) - previous > @settings.gust_rise)
 }
 
 // Engages the brake, or starts its hold again.
