@@ -209,11 +209,11 @@ pub fn Winch.step(
 
   @take_in_length(length)
   kind = @take_in_reading(reading)
+  if kind is :calm { @count_down_hold() }
   if @cause_to_brake(kind) is some(cause) {
     @brake(cause)
-  } else {
-    if kind is :calm { @count_down_hold() }
-    if @readings_to_release == 0 and @has_started { @follow(requested) }
+  } else if @readings_to_release == 0 and @has_started {
+    @follow(requested)
   }
 
   Motor.set(@command)
@@ -280,6 +280,11 @@ fn Winch.is_gust(self, tension: Newtons) -> Bool {
     or (@tension is some(previous) and i128(tension) - previous > @settings.gust_rise)
 }
 
+// A stopped winch keeps its whole hold for after the resume.
+fn Winch.count_down_hold(edit self) {
+  if @readings_to_release > 0 and not @is_stopped { @readings_to_release -= 1 }
+}
+
 // The first thing that calls for the brake, whatever is requested. The other two causes depend on
 // the rate, so `follow` finds those.
 fn Winch.cause_to_brake(self, reading: ReadingKind) -> Cause? {
@@ -288,12 +293,6 @@ fn Winch.cause_to_brake(self, reading: ReadingKind) -> Cause? {
   if @ticks_to_timeout == 0 { return :no_signal }
   if @settings.limits is not none and @ticks_to_length_timeout == 0 { return :no_length }
   none
-}
-
-fn Winch.count_down_hold(edit self) {
-  proved require not @is_stopped
-
-  if @readings_to_release > 0 { @readings_to_release -= 1 }
 }
 
 // Ramps toward the request, as far as the caps and the limits allow. It brakes if the ramp would
@@ -321,30 +320,37 @@ fn Winch.follow(edit self, requested: Rate) {
 // if either.
 data Aim { rate: Rate, cut_by: End? = none }
 
-// Cuts a target to the top speed, then to the soft cap's share of that, and then to what the
-// slowing can shed before the end.
+// Cuts a target to the top speed, then for the soft cap, and then for the end that it's heading
+// for.
 fn Winch.aim_for(self, target: Rate) -> Aim {
-  limits = @settings.limits else return Aim { rate: @share_of(target) }
-  share = @share_of(target.clamp(-limits.top_reel_in, limits.top_payout))
-  end = end_ahead(share)
-  speed = easing.highest_fit(share.abs(), limits.slowing, @room(limits, end))
-  if speed == share.abs() { return Aim { rate: share } }
-  Aim { rate: if share < 0 { -speed } else { speed }, cut_by: end }
+  allowed = @cut_for_soft_cap(@cut_to_top_speed(target))
+  limits = @settings.limits else return Aim { rate: allowed }
+  end = end_ahead(allowed)
+  speed = easing.highest_fit(allowed.abs(), limits.slowing, @room(limits, end))
+  if speed == allowed.abs() { return Aim { rate: allowed } }
+  Aim { rate: if allowed < 0 { -speed } else { speed }, cut_by: end }
 }
 
-// How much of a rate the soft cap leaves. That's all of it, unless it reels in between the caps.
-fn Winch.share_of(self, rate: Rate) -> Rate {
+fn Winch.cut_to_top_speed(self, rate: Rate) -> Rate {
+  limits = @settings.limits else return rate
+  rate.clamp(-limits.top_reel_in, limits.top_payout)
+}
+
+// Between the caps, a reel-in that's faster than the ramp limit is cut to its share, or to the ramp
+// limit if that's higher. Any other rate is left as it is.
+fn Winch.cut_for_soft_cap(self, rate: Rate) -> Rate {
   soft_cap = @settings.soft_cap else return rate
   tension = @tension else return rate
   cap = i128(@settings.tension_cap)
-  if rate >= 0 or tension <= soft_cap or tension > cap { return rate }
-
-  // Division rounds toward 0, so the speed rounds down.
-  share = Rate(rate * (cap - tension) / (cap - soft_cap))
+  if tension <= soft_cap or tension > cap { return rate }
 
   // The ramp can stop a reel-in at its limit in one tick. From a slower one, that tick's relief
   // would go past rest, and could pay out more than had come in.
-  max(rate, min(share, -@settings.ramp_limit))
+  least_speed = @settings.ramp_limit
+  if rate >= -least_speed { return rate }
+
+  share = Int(-i128(rate) * (cap - tension) / (cap - soft_cap))
+  -max(share, least_speed)
 }
 
 // Whether the ramp could bring this rate to rest by the end that it's heading for.
