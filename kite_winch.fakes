@@ -64,27 +64,40 @@ BadRecording is Shown {
 // end. Outside a comment a tab also separates two cells, and no cell may be empty.
 pub fn FakeSensor.replaying(recording: Str) -> FakeSensor fails BadRecording {
   var readings = List<Newtons?>()
-
-  // Some serial loggers end a line with a bare carriage return, which `lines` doesn't split at.
-  text = recording.replace("\r\n", "\n").replace("\r", "\n")
-  for index, line in text.lines() {
-    problem = BadRecording { line_number: index + 1 }
-    (words, comment) = line.cut('#')
-
-    // A log may have a dropout as a blank line or an empty cell, and skipping it would hide the
-    // dropout. This takes in a comment's #, since a cell that holds one isn't empty.
-    cells = line.first_bytes(words.size + 1)
-    if cells.split('\t').any(cell => cell.is_blank()) { fail problem }
-
-    // A spreadsheet's error value, such as #N/A, stands for a tick and mustn't pass for a comment.
-    if comment?.get(0) is some(next) and next is not ' ' | '\t' { fail problem }
-    for word in words.words() {
-      readings.push(if word == "-" { none } else { some(word.to_int() else fail problem) })
-    }
-  }
+  text = with_line_feeds(recording)
+  for index, line in text.lines() { read_line(line, index + 1, edit readings) }
 
   FakeSensor { readings }
 }
+
+// Some serial loggers end a line with a bare carriage return, which `lines` doesn't split at.
+fn with_line_feeds(recording: Str) -> Text { recording.replace("\r\n", "\n").replace("\r", "\n") }
+
+// Adds a line's ticks to the readings, a cell at a time.
+fn read_line(line: Str, line_number: Int, edit readings: List<Newtons?>) fails BadRecording {
+  for cell in line.split('\t') {
+    (ticks, after_hash) = cell.cut('#')
+    size_before = readings.size
+    for word in ticks.words() { readings.push(read_word(word, line_number)) }
+
+    if after_hash is some(rest) {
+      if not is_comment(rest) { fail BadRecording { line_number } }
+      return  // A comment takes the rest of its line, tabs and all.
+    }
+
+    // A log may have a dropout as a blank line or an empty cell, and skipping it would hide the
+    // dropout.
+    if readings.size == size_before { fail BadRecording { line_number } }
+  }
+}
+
+fn read_word(word: Str, line_number: Int) -> Newtons? fails BadRecording {
+  if word == "-" { none } else { some(word.to_int() else fail BadRecording { line_number }) }
+}
+
+// Whether a # starts a comment, given the rest of its cell. A spreadsheet's error value, such as
+// #N/A, stands for a tick and mustn't pass for one.
+fn is_comment(after_hash: Str) -> Bool { after_hash.is_empty() or after_hash.starts_with(" ") }
 
 pub data NoLengths {}
 
