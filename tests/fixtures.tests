@@ -59,3 +59,8 @@ pub fn feed_readings(edit winch: Winch, readings: List<Newtons?>, requested: Rat
     uses Motor {
   readings.map(reading => winch.step(reading, requested))
 }
+
+// Writes readings down as a recording, with a line for each.
+pub fn recording_of(readings: [Int?]) -> Text {
+  readings.map(reading => if reading is some(tension) { "{tension}\n" } else { "-\n" }).join("")
+}

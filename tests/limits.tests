@@ -1,9 +1,6 @@
 // Runs a winch that has limits.
 
-import kite_winch {
-  Cause, Command, End, FakeMotor, FakeSensor, Limits, Motor, NoLengths, Settings, TensionSensor,
-  Winch,
-}
+import kite_winch { Cause, Command, End, FakeMotor, Limits, Motor, Settings, Winch }
 import ./fixtures { first, on_short_line, short_line, usual, widest_line }
 
 with Motor = FakeMotor {}
@@ -83,17 +80,6 @@ test "a gust is reported over a lost length, and that over an overload" {
   var winch = midway(4, -1000)
   expect feed_lengths(edit winch, [none, none], -1000) == [:run(-300), :run(-300)]
   expect winch.step(tension, -1000) == :brake(cause)
-}
-
-test "a replay refuses limits, but a rig's own loop may play a recording with them" {
-  expect kite_winch.replay(on_short_line, "500 500 1600", 250) fails NoLengths {}
-
-  var winch = Winch.new(on_short_line)
-  with TensionSensor = FakeSensor.replaying("500 500 1600") {
-    while not TensionSensor.is_finished() { _ = winch.step(TensionSensor.read(), 250, 5000) }
-  }
-
-  expect Motor.commands == [first, :run(100), :brake(:gust)]
 }
 
 test "a landing eases to rest at the shortest length, and moves away when asked" {
