@@ -306,27 +306,31 @@ and requests, and for any number of ticks, stops and resumes in any order
 In case one of those rules is itself mistaken, these are stated and proved separately
 ([harms.stet](harms.stet)):
 
-- A reading above the cap or `gust_tension` is never dismissed as a sensor fault.
-- A new winch's first command is to brake.
-- A stopped winch is never told to run until it's resumed.
-- No request, stop or resume keeps the winch running after `signal_timeout` ticks with no reading, or
-  with no length.
-- If the line moves just as each tick commands, it's never driven further past an end than the largest
-  error in the lengths so far, however many go missing. A line that starts further past gets no
-  further.
-- On a tick with a valid reading, a winch at rest moves only the way that it's asked, or to pay out
-  above the cap.
-- On a tick with a valid reading that isn't above the cap, a request to reel in never makes the winch
-  start or speed up a payout, or speed up beyond the request.
-- On such a tick, a winch that isn't paying out and is asked to reel in does so at the ramp limit or
-  faster, unless it brakes, an end cuts its aim, or the request or the top speed is slower.
-- All else being equal, a higher valid reading never makes a tick reel in faster, unless the lower one
-  would have braked.
-- After a reading above `gust_tension`, no stops or resumes get the winch to run in fewer than
-  `release_readings` ticks.
-- Unless the winch is stopped, a steady line frees the brake. The winch is running, if only at `run(0)`,
-  after `release_readings` + 1 ticks with the same calm reading and the same length. If the lengths
-  jump about, it runs on at least one of those ticks.
+- Putting the brake on:
+  - A reading above the cap or `gust_tension` is never dismissed as a sensor fault.
+  - A new winch's first command is to brake.
+  - No request, stop or resume keeps the winch running after `signal_timeout` ticks with no reading, or
+    with no length.
+- Releasing the brake:
+  - A stopped winch is never told to run until it's resumed.
+  - After a reading above `gust_tension`, no stops or resumes get the winch to run in fewer than
+    `release_readings` ticks.
+  - Unless the winch is stopped, a steady line frees the brake. The winch is running, if only at
+    `run(0)`, after `release_readings` + 1 ticks with the same calm reading and the same length.
+  - If the lengths jump about instead, it runs on at least one of those ticks.
+- The ends of the line:
+  - If the line moves just as each tick commands, it's never driven further past an end than the
+    largest error in the lengths so far, however many go missing. A line that starts further past gets
+    no further.
+  - On a tick with a valid reading, a winch at rest moves only the way that it's asked, or to pay out
+    above the cap.
+- The soft cap:
+  - On a tick with a valid reading that isn't above the cap, a request to reel in never makes the winch
+    start or speed up a payout, or speed up beyond the request.
+  - On such a tick, a winch that isn't paying out and is asked to reel in does so at the ramp limit or
+    faster, unless it brakes, an end cuts its aim, or the request or the top speed is slower.
+  - All else being equal, a higher valid reading never makes a tick reel in faster, unless the lower one
+    would have braked.
 
 These are proved of `tick_by_hand`, for a winch in any state ([by_hand.stet](by_hand.stet)):
 
