@@ -101,15 +101,34 @@ const other_signals = SignalKind.all.filter(kind => {
   kind.can_be_received and not stop_requests.has(kind) and kind is not :chld | :cont | :winch
 })
 
+// The loop brakes as soon as it's canceled, so this only matters if it hangs. A stop request then
+// ends the program after this long, and leaves the braking to the rig's watchdog.
+const time_to_stop = 5s
+
+// The rows so far, and the signal that cut the run short, if one did.
+data Outcome { rows: List<Row>, signal: SignalKind? }
+
+// Runs the winch, and cancels it at any of the other signals.
+fn run_until_other_signal() -> Outcome {
+  sockets.receive_signals(other_signals, queue => {
+    (rows, signal) = tasks.race(run_winch, () => queue.next())
+    Outcome { rows, signal }
+  })
+}
+
+// Cancels it at a stop request too. If both kinds of signal come, that's the one to end by.
+fn run_until_any_signal() -> Outcome {
+  (outcome, request) = sockets.until_signal(stop_requests, time_to_stop, run_until_other_signal)
+  Outcome { ..outcome, signal: request else outcome.signal }
+}
+
 fn main() {
   // The program never returns with the motor running.
   claim last SimulatedRig.set(_, command) returned _ and command == :brake(:stopped)
 
-  ((rows, other), request) = sockets.until_signal(stop_requests, 5s, () => {
-    sockets.receive_signals(other_signals, queue => tasks.race(run_winch, () => queue.next()))
-  })
+  outcome = run_until_any_signal()
 
   // Printing allocates and may block, so it waits until the brake is on.
-  for tick, row in rows { print_row(tick, row) }
-  if (request else other) is some(signal) { Signals.exit_with_signal(signal) }
+  for tick, row in outcome.rows { print_row(tick, row) }
+  if outcome.signal is some(signal) { Signals.exit_with_signal(signal) }
 }
