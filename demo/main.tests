@@ -5,6 +5,7 @@ import unix
 
 with Signals = sockets.FakeSignals.new()
 
+// The rows that it prints when no signal comes.
 const whole_run = """
   00   500 N  brake (no_signal)
   01   500 N  -100 mm/s
@@ -48,60 +49,66 @@ const whole_run = """
   39   650 N  -300 mm/s
   """
 
+// What the demo printed, what it told the motor, and how long it took.
+data Run { printed: Text, commands: List<Command>, time: Duration }
+
+fn run_demo() -> Run {
+  var stdout = FakeStdout.new()
+  started = Clock.monotonic()
+  with Console = edit stdout, Log = FakeLog.new() { main() }
+
+  Run {
+    printed: stdout.out.utf8_lossy(),
+    commands: Motor.set.calls.map(call => call.args.command),
+    time: Clock.monotonic() - started,
+  }
+}
+
+// Expects a run to have printed the whole run's first rows, given the motor just those rows'
+// commands, and then stopped it.
+fn Run.expect_ticks(self, ticks: Size) {
+  rows = whole_run.lines()[..ticks]
+  expect @printed == rows.join("\n") + "\n"
+  expect @commands.size == ticks + 1 and @commands[ticks] == :brake(:stopped)
+  for tick, row in rows {
+    expect row.ends_with(match @commands[tick] {
+      :run(rate) => " {rate} mm/s"
+      :brake(cause) => "({cause.name})"
+    })
+  }
+}
+
 test "the demo brakes for each cause, and keeps to its tick rate" {
-  var stdout = FakeStdout.new()
-  started = Clock.monotonic()
-  with Console = edit stdout, Log = FakeLog.new() { main() }
-  expect Clock.monotonic() - started == 800ms
-
-  expect stdout.out.utf8_lossy() == "{whole_run}\n"
-  expect Motor.set.calls.size == 41 and Motor.set.calls[40].args.command == :brake(:stopped)
+  run = run_demo()
+  run.expect_ticks(40)
+  expect run.time == 800ms
 }
-
-test "Ctrl-C brakes the motor before the demo ends" {
-  Signals.after(90ms, :int)
-  with Console = FakeStdout.new(), Log = FakeLog.new() { main() }
-  expect Motor.set.calls.size == 6
-  expect Motor.set.calls[4].args.command == :run(-300)
-  expect Motor.set.calls[5].args.command == :brake(:stopped)
-}
-
-test "Ctrl-Z, SIGUSR1, SIGUSR2 and SIGALRM brake at once, and end the demo with its rows so far" {
-  sim.set_max_delay(0ms)
-  signal: unix.SignalKind = each(:tstp, :usr1, :usr2, :alrm)
-  Signals.after(90ms, signal)
-  var stdout = FakeStdout.new()
-  started = Clock.monotonic()
-  with Console = edit stdout, Log = FakeLog.new() { main() }
-
-  expect Clock.monotonic() - started == 90ms
-  expect Motor.set.calls.map(call => call.args.command)[4..] == [:run(-300), :brake(:stopped)]
-  printed = stdout.out.utf8_lossy()
-  expect printed.lines().size == 5 and printed.ends_with("04   650 N  -300 mm/s\n")
-  expect Signals.exit_signal == signal
-}
-
-type DuringRun = Int where 0 <= it < 800
 
 // Left alone, every other signal ends or suspends a program.
 const harmless: List<unix.SignalKind> = [:chld, :cont, :urg, :winch]
+const harmful = unix.SignalKind.all.filter(kind => kind.can_be_received and not harmless.has(kind))
 
-test "any harmful signal that can be caught brakes at once, and ends the demo" (ms: DuringRun) {
+type DuringRun = Int where 0 <= it < 800
+
+test "a harmful signal brakes at once, and ends the demo with its rows so far" (drawn: DuringRun) {
   sim.set_max_delay(0ms)
-  signal = each(unix.SignalKind.all.filter(kind => kind.can_be_received and not harmless.has(kind)))
+  expect [unix.SignalKind.int, :tstp, :usr1, :usr2, :alrm].all(kind => harmful.has(kind))
+  (ms, signal) = (each(90, drawn), each(harmful))
   Signals.after(Duration.from_ms(ms), signal)
-  started = Clock.monotonic()
-  with Console = FakeStdout.new(), Log = FakeLog.new() { main() }
 
-  expect Clock.monotonic() - started == Duration.from_ms(ms)
-  expect Motor.set.calls.last()?.args.command == :brake(:stopped)
-  expect Signals.exit_signal == signal
+  // Every tick that was due before the signal has run. One that's due with it may come first or
+  // not.
+  run = run_demo()
+  ticks = run.commands.size - 1
+  expect 20 * (ticks - 1) <= ms <= 20 * ticks
+  run.expect_ticks(ticks)
+  expect run.time == Duration.from_ms(ms) and Signals.exit_signal == signal
 }
 
 test "a harmless signal doesn't stop the demo" {
   Signals.after(90ms, each(harmless))
-  with Console = FakeStdout.new(), Log = FakeLog.new() { main() }
-  expect Motor.set.calls.size == 41 and Signals.exit_signal is none
+  run_demo().expect_ticks(40)
+  expect Signals.exit_signal is none
 }
 
 // A busy computer, which wakes the loop late by each of these in turn, and after that on time.
@@ -120,7 +127,7 @@ LateTimer is Timer {
 
 test "the ticks that a stall missed aren't run all at once"
     with Timer = LateTimer { delays: [500ms] } {
-  with Console = FakeStdout.new(), Log = FakeLog.new() { main() }
+  _ = run_demo()
 
   // These three ticks take the motor from rest to 300 mm/s.
   expect Timer.tick_times[3] - Timer.tick_times[1] >= 30ms
@@ -131,8 +138,7 @@ type Jitter = Int where 0 <= it <= 10
 
 test "however late the loop wakes, no ticks gain over half a period" (stalls: List<Stall>)
     with Timer = LateTimer { delays: stalls.map(ms => Duration.from_ms(ms)) } {
-  with Console = FakeStdout.new(), Log = FakeLog.new() { main() }
-
+  _ = run_demo()
   times = Timer.tick_times
   expect times.size == 40
   for later in 1..times.size {
@@ -145,8 +151,7 @@ test "however late the loop wakes, no ticks gain over half a period" (stalls: Li
 test "waking a little late doesn't make the rate drift" (jitters: List<Jitter>)
     with Timer = LateTimer { delays: jitters.map(ms => Duration.from_ms(ms)) } {
   sim.set_max_delay(0ms)
-  with Console = FakeStdout.new(), Log = FakeLog.new() { main() }
-
+  _ = run_demo()
   times = Timer.tick_times
   for tick in 1..40 {
     expect times[tick] - times[0] == 20ms * tick + (Timer.delays.get(tick - 1) else 0s)
