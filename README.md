@@ -11,7 +11,7 @@ off a reel-in as the line loads up.
 Add it to your project with `stet add PATH/TO/THIS/FOLDER rig/kite_winch`. Then provide the `Motor`
 port, and call `step` at a fixed rate:
 
-```stet
+```stet file=src/main.stet
 import rig/kite_winch { Command, Motor, Newtons, Rate, Settings, Winch }
 
 const settings = Settings {
@@ -99,7 +99,9 @@ meanwhile. Go on calling `step`, so that the winch keeps up with the line.
 **If anything else brakes the motor, stop the winch** before the next tick. It can't tell otherwise,
 and would go straight back to its last rate. This test shows it, with the `FakeMotor` from below:
 
-```stet
+```stet file=src/main.tests
+import rig/kite_winch { FakeDrum, FakeMotor, FakeSensor, Limits, TensionSensor }
+
 test "after the watchdog has braked, the winch waits for its crew and ramps from rest"
   with Motor = FakeMotor {} {
   var winch = Winch.new(settings)
@@ -128,7 +130,7 @@ test "after the watchdog has braked, the winch waits for its crew and ramps from
 To have the winch wait for its crew after any brake, stop it after **every tick that brakes for a cause
 other than `stopped`,** even if the brake was already on:
 
-```stet
+```stet file=src/main.tests
 fn tick_by_hand(edit winch: Winch, reading: Newtons?, requested: Rate, length: Int?) -> Command {
   command = winch.step(reading, requested, length)
   if command is :brake(cause) and cause is not :stopped { winch.stop() }
@@ -162,9 +164,7 @@ Give the settings `limits`, and pass `step` the measured length in whole mm, or 
 new one. This test rehearses a landing with `FakeDrum`, a motor whose line moves as each tick commands
 and which reports its length to the nearest mm:
 
-```stet
-import rig/kite_winch { FakeDrum, Limits }
-
+```stet file=src/main.tests
 const limits = Limits {
   shortest: 5000,        // At least 5 m of line stays out,
   longest: 300_000,      // and at most 300 m.
@@ -218,7 +218,7 @@ That's the full speed at the soft cap, and half of it halfway. But the soft cap 
 below `ramp_limit`, since the winch can stop from that speed in one tick. So the speed is the share or
 the ramp limit, whichever is higher, and never more than the whole speed:
 
-```stet
+```stet file=src/main.tests
 test "a reel-in slows as the line loads up" with Motor = FakeMotor {} {
   var winch = Winch.new(Settings { ..settings, soft_cap: 700 })
   for tension in [700, 700, 700, 700, 700, 750, 800, 850, 900] { _ = winch.step(tension, -400) }
@@ -247,9 +247,7 @@ isn't empty.
 Remove any column of times from a log, or it's played as tension. A lone `#` is a comment, so a tick
 is lost if a spreadsheet shows its cell that way, as it does in a column that's one character wide.
 
-```stet
-import rig/kite_winch { FakeMotor, FakeSensor, TensionSensor }
-
+```stet file=src/main.tests
 test "these settings brake on the first tick of a gust" {
   motor = kite_winch.replay(settings, kite_winch.sample_gust, -300)
   expect motor.first_trip() == 11

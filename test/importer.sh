@@ -11,17 +11,21 @@ mkdir src
 cp "$package/package.stet" .
 stet add "$package" rig/kite_winch
 
-# Prints README.md's nth example.
-example() {
-  awk -v wanted="$1" '/^```/ { inside = /stet/ && ++seen == wanted; next } inside' \
-    "$package/README.md"
+# Each example's opening fence names the file that it goes in. This prints all of one file's.
+examples_for() {
+  awk -v wanted="file=$1" '/^```/ { inside = $2 == wanted; if (inside && seen++) print ""; next }
+    inside' "$package/README.md"
 }
 
-example 1 > src/main.stet
-{ example 6; echo; example 2; echo; example 3; echo; example 5; } > src/main.tests
+if grep '^```stet' "$package/README.md" | grep -vxE '```stet file=src/main\.(stet|tests)'; then
+  echo "That example in README.md would never be run. Name the file that it goes in."
+  exit 1
+fi
+
+examples_for src/main.stet > src/main.stet
+examples_for src/main.tests > src/main.tests
+test -s src/main.tests
 stet prove
-stet test
-example 4 > src/main.tests
 stet test
 stet run src/main.stet > printed
 printf '%s\n' 'brake(no_signal)' 'run(100)' 'run(200)' 'run(250)' 'brake(gust)' | diff - printed
@@ -33,10 +37,10 @@ tick_by_hand README.md > copied
 test -s copied
 tick_by_hand by_hand.stet | diff - copied
 
-# Adds a function to the first example, and expects an error with the given code. Naming the code
+# Adds a function to README.md's program, and expects an error with the given code. Naming the code
 # keeps a typo here from passing as a refusal.
 expect_refused() {
-  { example 1; printf '\n%s\n' "$2"; } > src/main.stet
+  { examples_for src/main.stet; printf '\n%s\n' "$2"; } > src/main.stet
   if stet prove > report 2>&1 || ! grep -q "error: $1:" report; then
     cat report
     echo "This should have been refused with $1: $2"
