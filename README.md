@@ -1,15 +1,21 @@
 # kite_winch
 
-A Stet package that controls a kite line winch. A rig's program calls it on every control tick with
-the latest tension reading and the requested payout rate, and it sets the motor and the brake. It
-ramps the rate, caps the tension, and brakes on a gust, a lost signal or a stop. Given limits and the
-line's length, it also keeps to top speeds and eases to rest at either end. Given a soft cap, it eases
-off a reel-in as the line loads up.
+This Stet package controls a kite line winch. A rig's program calls it on every control tick with the
+latest tension reading and the requested payout rate, and it sets the motor and the brake. It ramps
+the rate, caps the tension, and brakes on a gust, a lost signal or a stop. It can also keep the line
+between its ends, and ease off a reel-in as the line loads up.
 
-## Using it
+Before you fly, read [what your rig must provide](#what-your-rig-must-provide),
+[what's proved](#whats-proved) and [what's only tested](#whats-only-tested).
 
-Add it to your project with `stet add PATH/TO/THIS/FOLDER rig/kite_winch`. Then provide the `Motor`
-port, and call `step` at a fixed rate:
+## Running a winch
+
+Make a project with `stet new my_rig tool empty`. In its folder, add the package with
+`stet add PATH/TO/THIS/FOLDER rig/kite_winch`.
+
+Your program provides the `Motor` port, and calls `step` at a fixed rate. Save this one as
+src/main.stet. Tension is in newtons, and rates are in mm/s, where a negative one reels in. The numbers
+are only an example, so choose your own for your line and tick rate.
 
 ```stet file=src/main.stet
 import rig/kite_winch { Command, Motor, Newtons, Rate, Settings, Winch }
@@ -52,52 +58,40 @@ fn main() {
 }
 ```
 
-That prints `brake(no_signal)`, `run(100)`, `run(200)`, `run(250)` and `brake(gust)`.
-[demo/main.stet](demo/main.stet) is a whole rig with a 50 Hz loop. Build it with
-`stet build demo/main.stet -o tmp/demo`, and run `tmp/demo`.
+`stet run src/main.stet` prints the command for each tick:
 
-- Tension is in newtons. Rates are in mm/s, and a negative one reels in. The numbers above are only
-  an example, so choose your own for your line and tick rate.
+```text file=printed
+brake(no_signal)
+run(100)
+run(200)
+run(250)
+brake(gust)
+```
+
 - Pass `none` on a tick with no new reading. An old one that's repeated looks like a live sensor.
-- The brake has six causes, and if several come on one tick, the first of these is reported:
-  `stopped`, `gust`, `no_signal`, `no_length`, `overload` and `end_of_line`. An overload is tension
-  above the cap while the winch is reeling in too fast to stop within the ramp limit. Only a winch
-  with limits has `no_length` and `end_of_line`.
-- A gust locks the drum, so **your rig needs a brake that slips** below the line's breaking load.
-- Readings aren't filtered, so one noise spike is a gust.
 - A new winch's first command is to brake, so to change the settings, replace the winch.
-- Unless the winch is stopped or has lost its length, **the brake releases by itself** after
-  `release_readings` calm readings, which are valid ones that aren't gusts. The rate then ramps from
-  0. To have it wait for the crew instead, see [Restarting by hand](#restarting-by-hand).
-- The package acts only when it's called, so your rig needs a watchdog that brakes if the commands
-  stop. Without limits it doesn't know the line's length or the motor's top speed.
 - `Motor.set` can't wait. The compiler also counts any call to the host or to C as heap use, so a
-  driver that makes one can't be under those two claims. It can store the command as `Drive` does,
-  for your loop to send straight after the tick or the stop.
+  driver that makes one can't be under `run_tick`'s two claims. It can store the command as `Drive`
+  does, for your loop to send straight after the tick or the stop.
 
-### The demo and signals
+## What your rig must provide
 
-The demo brakes at once at Ctrl-C, Ctrl-Z, SIGUSR1, SIGUSR2, SIGALRM and every other signal that it
-can catch and that would end or suspend it. It then prints its rows so far, and ends with a status
-other than 0. Once the brake is on, a further signal may have its usual effect.
+- **It needs a brake that slips** below the line's breaking load, since a gust locks the drum.
+- **It needs a watchdog** that brakes if the commands stop, since the package acts only when it's
+  called. A program that's killed, is suspended or panics leaves the motor running. So does a driver
+  that hangs, or a computer that loses power or goes to sleep.
+- **It needs an end switch.** Without limits, the winch doesn't know the line's length or the motor's
+  top speed. With them, it trusts a frozen length as it does any other number.
 
-**These can still leave its motor running,** so a rig that's copied from it needs its watchdog:
-
-- SIGSTOP, SIGTTIN, SIGTTOU or a debugger suspends it. The middle two come when a background job uses
-  its terminal.
-- SIGKILL ends it, as when the system runs out of memory. So do a panic, a crash, and the signals that
-  Stet can't catch: SIGABRT, SIGBUS, SIGFPE, SIGILL, SIGSEGV, SIGSTKFLT, SIGSYS, SIGTRAP, and Linux's 32
-  and 33.
-- The computer may also lose power or go to sleep, and a driver that hangs keeps the loop from braking.
-
-### Stopping it
+## Stopping the winch
 
 Between any two ticks, `winch.stop()` brakes the motor at once. Every tick then commands
-`brake(stopped)` until you call `winch.resume()`, and `winch.is_stopped` is true
-meanwhile. Go on calling `step`, so that the winch keeps up with the line.
+`brake(stopped)` until you call `winch.resume()`, and `winch.is_stopped` is true meanwhile. Go on
+calling `step`, so that the winch keeps up with the line.
 
 **If anything else brakes the motor, stop the winch** before the next tick. It can't tell otherwise,
-and would go straight back to its last rate. This test shows it, with the `FakeMotor` from below:
+and would go straight back to its last rate. This example, like the later ones, goes in src/main.tests
+for `stet test` to run, and uses the package's [fakes](#testing-a-rig):
 
 ```stet file=src/main.tests
 import rig/kite_winch { FakeDrum, FakeMotor, FakeSensor, Limits, TensionSensor }
@@ -116,8 +110,7 @@ test "after the watchdog has braked, the winch waits for its crew and ramps from
 }
 ```
 
-- A resume gives the motor no command. The brake stays on until there have been `release_readings`
-  calm readings since then. Resuming a winch that isn't stopped changes nothing.
+- After a resume, the brake stays on for a whole [hold](#when-it-brakes), which counts from then.
 - **A stop has no least time.** With `release_readings: 1`, a stop and a resume just before a tick
   brake the motor for almost no time, and that tick ramps from 0 though the drum may still be turning.
   So choose a `release_readings` whose hold is long enough for your drum to stop.
@@ -125,10 +118,26 @@ test "after the watchdog has braked, the winch waits for its crew and ramps from
 - **Replacing a stopped winch ends its stop,** since a new winch isn't stopped. If the old one's
   `is_stopped` is true, stop the new one before its first tick.
 
+## When it brakes
+
+These six things call for the brake. If several come on one tick, the first in this table is reported.
+
+| Cause | When it comes |
+|-|-|
+| `stopped` | The rig has stopped the winch. |
+| `gust` | A valid reading is above `gust_tension`, or over `gust_rise` above the one before. Readings aren't filtered, so one noise spike is a gust. |
+| `no_signal` | There has been no valid reading yet, or none for `signal_timeout` ticks. |
+| `no_length` | The winch has limits, and has had no length yet, or none for `signal_timeout` ticks. |
+| `overload` | The tension is above the cap, and the winch is reeling in too fast to stop within the ramp limit. |
+| `end_of_line` | The winch has limits, and even the ramp couldn't stop the line by the end that it's heading for. |
+
+**The brake releases by itself** after a hold of `release_readings` calm readings, which are valid ones
+that aren't gusts. Each tick that calls for the brake starts the hold again. The rate then ramps from 0.
+
 ### Restarting by hand
 
-To have the winch wait for its crew after any brake, stop it after **every tick that brakes for a cause
-other than `stopped`,** even if the brake was already on:
+To have the winch wait for its crew instead, stop it after **every tick that brakes for a cause other
+than `stopped`,** even if the brake was already on:
 
 ```stet file=src/main.tests
 fn tick_by_hand(edit winch: Winch, reading: Newtons?, requested: Rate, length: Int?) -> Command {
@@ -136,33 +145,35 @@ fn tick_by_hand(edit winch: Winch, reading: Newtons?, requested: Rate, length: I
   if command is :brake(cause) and cause is not :stopped { winch.stop() }
   command
 }
-
-test "a resume only starts the winch once its sensor is back" with Motor = FakeMotor {} {
-  var winch = Winch.new(settings)
-  expect tick_by_hand(edit winch, none, -800, none) == :brake(:no_signal)
-
-  winch.resume()  // This is too soon, so the next tick stops the winch again.
-  expect tick_by_hand(edit winch, none, -800, none) == :brake(:no_signal)
-  for _ in 0..100 { expect tick_by_hand(edit winch, 500, -800, none) == :brake(:stopped) }
-
-  winch.resume()
-  expect tick_by_hand(edit winch, 500, -800, none) == :brake(:stopped)
-  expect tick_by_hand(edit winch, 500, -800, none) == :run(-100)
-}
 ```
 
-- Call it in place of `step` on every tick, such as inside the first example's `run_tick`.
+- Call it in place of `step` on every tick, such as inside `run_tick`.
 - A resume is undone if anything calls for the brake after it, as a sensor that's still dead does. The
   crew then has to resume again.
-- A new winch's first tick brakes, so it waits for a resume too.
+- A new winch waits for a resume too.
 - The tick that stops the winch returns the cause, and later ones only say `stopped`. So keep that
   cause if you want to show it to the crew.
+
+## How it chooses a rate
+
+A running winch ramps toward an aim, which it works out on each tick in this order:
+
+1. The aim is the request. Above the cap, it's the relief rate if that's higher.
+2. With limits, it's cut to the top speed.
+3. Above a soft cap, and not above the cap, a reel-in that's faster than the ramp limit is cut to its
+   [share](#easing-off-near-the-cap), or to the ramp limit if that's higher.
+4. With limits, it's cut to the highest whole speed that the slowing can shed by the end that it's
+   heading for.
+
+**A reel-in can lose line,** with a soft cap or without. Reeling in raises the tension, and above the
+cap the winch pays out. It can let out more than it brings in if the wind is often above the cap, or is
+just under it while the request, the top speed or an end keeps the reel-in below the ramp limit.
 
 ### Keeping the line between its ends
 
 Give the settings `limits`, and pass `step` the measured length in whole mm, or `none` if there's no
-new one. This test rehearses a landing with `FakeDrum`, a motor whose line moves as each tick commands
-and which reports its length to the nearest mm:
+new one. The winch then eases to rest at either end. At or past an end it rests at `run(0)`, and moves
+away when it's asked to. A winch without limits ignores lengths.
 
 ```stet file=src/main.tests
 const limits = Limits {
@@ -187,36 +198,25 @@ test "a landing from 200 m eases to rest at 5 m"
 }
 ```
 
-The winch cuts its aim, which is the request or the relief rate, to the top speed, and takes any soft
-cap's share of that. It then cuts it to the highest speed that the slowing can shed by the end that
-it's heading for, and ramps toward that. If even the ramp couldn't stop the line there, it brakes with
-`end_of_line`, and holds as it does for an overload. So at or past an end it rests at `run(0)`, and
-moves away when it's asked to.
-
 - **The cap can't be relieved at the longest length,** since there's no line left to pay out.
-- **A frozen length is trusted,** as any other number is, so **your rig still needs an end switch.**
 - **Keep the slowing to half the ramp limit or less,** lest rounding or lag trip the brake. A high tick
   rate or a late length can need much less, so rehearse your own numbers. At 200 ticks per second, the
   landing above would brake in its last millimeter.
-- On a tick with no length, the winch reckons from the last one and its ticks' commands since. It
-  brakes with `no_length` before the first length, and `signal_timeout` ticks after the last. Each
-  such tick starts the hold again. A stopped winch still takes in its lengths.
-- `winch.cut_by` is `:shortest` or `:longest` if that end cut the latest tick's aim further than the
-  top speed and the soft cap did. Otherwise, and while the brake is on, it's `none`.
-- A winch without limits ignores lengths.
+- On a tick with no length, the winch reckons from the last one and its ticks' commands since. A stopped
+  winch still takes in its lengths.
+- `winch.cut_by` is `:shortest` or `:longest` if that end lowered the latest tick's aim in step 4.
+  Otherwise, and while the brake is on, it's `none`.
 
 ### Easing off near the cap
 
 A winch reels in at full speed right up to the cap, so a stiff wind can trip an overload again and
-again. To ease off first, give the settings a `soft_cap`, in newtons from `lowest_reading` to
-`tension_cap`. While the latest valid reading is above it, and not above the cap, a reel-in aims for
-only this share of its speed, rounded down to a whole mm/s:
+again. To ease off first, give the settings a `soft_cap` in newtons. A reel-in's share in step 3 goes by
+the latest valid reading, and is rounded down to a whole mm/s:
 
     speed × (tension_cap − tension) ÷ (tension_cap − soft_cap)
 
-That's the full speed at the soft cap, and half of it halfway. But the soft cap never slows a reel-in
-below `ramp_limit`, since the winch can stop from that speed in one tick. So the speed is the share or
-the ramp limit, whichever is higher, and never more than the whole speed:
+That's the full speed at the soft cap, and half of it halfway. The ramp limit is a floor under it
+because the winch can stop from that speed in one tick.
 
 ```stet file=src/main.tests
 test "a reel-in slows as the line loads up" with Motor = FakeMotor {} {
@@ -226,26 +226,26 @@ test "a reel-in slows as the line loads up" with Motor = FakeMotor {} {
 }
 ```
 
-- **A wind that holds the line near the cap makes for a slow landing,** and **one that's often above the
-  cap can still take line,** since the winch pays out to relieve it.
+- **A wind that holds the line near the cap makes for a slow landing.**
 - **Such a wind can still trip an overload.** The winch ramps toward its share, so after a sharp rise
   it reels in faster than that, and the tension can pass the cap before it has slowed.
-- With limits, the share is of the speed after the cut to the top speed, and easing to an end comes
-  after it. Either may slow a reel-in below the ramp limit.
 - A soft cap doesn't change paying out, or relief above the cap. One that's equal to the cap has no
   effect.
 
+## The settings' ranges
+
+Settings are checked at run time whenever they're built or changed, and ones that are out of range
+panic there. A constant that's out of range doesn't compile. `ramp_limit`, `signal_timeout` and
+`release_readings` are at least 1, and `relief_rate` and `gust_rise` are at least 0. The cap is from
+`lowest_reading` to `gust_tension`, and a soft cap is from `lowest_reading` to the cap. In the limits,
+`0 <= shortest <= longest <= 100_000_000`, the top speeds are from 1 to 1,000,000, `slowing` is from 1 to
+`ramp_limit`, and `ticks_per_second` is from 1 to 10,000.
+
 ## Testing a rig
 
-Your tests can import fakes from the package. A recording has a word for each tick, which is whole
-newtons or `-` for a dropout. A `#` starts a comment if a space, a tab or the end of the line follows
-it. Any other `#` is refused, so change a spreadsheet's `#N/A` to `-`. A blank line is refused too.
-Outside a comment, a tab separates two cells. **A cell that's empty or has only spaces is refused,** even
-at either end of a line, so write `-` for a dropout, and indent with spaces. A cell that holds a comment
-isn't empty.
-
-Remove any column of times from a log, or it's played as tension. A lone `#` is a comment, so a tick
-is lost if a spreadsheet shows its cell that way, as it does in a column that's one character wide.
+Your tests can import three fakes. `FakeMotor` keeps each command, and counts each call of `stop` as a
+tick. `FakeDrum` is a motor whose line moves as each tick commands, and it reports its length to the
+nearest mm. `FakeSensor` plays a recording, and `replay` plays a whole one to a new winch.
 
 ```stet file=src/main.tests
 test "these settings brake on the first tick of a gust" {
@@ -262,16 +262,43 @@ test "my tick rides out two missing readings, and brakes on the third"
 ```
 
 `sample_gust` and `sample_dropouts` are made up. Load a recording of your own with
-`const storm: Str = embed "storm.txt"`. `FakeMotor` counts each call of `stop` as a tick.
-A recording has no lengths, so `replay` refuses settings with limits. Leave the limits out, or write a
-loop of your own over the fakes, and pass `step` a length.
+`const storm: Str = embed "storm.txt"`. A recording has no lengths, so `replay` refuses settings with
+limits. Leave the limits out, or write a loop of your own over the fakes, and pass `step` a length.
 
-**No trip doesn't always mean all clear:**
+**No trip doesn't always mean all clear.** A trip is a brake that stops a running winch, so a gust that
+comes before the winch has run isn't one, and `500 1600 1600 1600` has no trip. Begin with enough calm
+readings to release the brake. A recording that's misread, as below, can hide a trip too.
 
+### Writing a recording
+
+A recording has a word for each tick, which is whole newtons or `-` for a dropout.
+
+- A `#` starts a comment if a space, a tab or the end of the line follows it. Any other `#` is refused,
+  so change a spreadsheet's `#N/A` to `-`.
+- Outside a comment, a tab separates two cells. **A cell that's empty or has only spaces is refused,**
+  even at either end of a line, and so is a blank line. Write `-` for a dropout, and indent with spaces.
+  A cell that holds a comment isn't empty.
+- A lone `#` is a comment, so a tick is lost if a spreadsheet shows its cell that way, as it does in a
+  column that's one character wide.
+- Remove any column of times from a log, or it's played as tension.
 - A space between thousands can't be told from any other, so `1 600` is two ticks, of 1 N and 600 N.
   Write `1600`.
-- A trip is a brake that stops a running winch, so a gust that comes before the winch has run isn't one.
-  `500 1600 1600 1600` has no trip. Begin with enough calm readings to release the brake.
+
+## The demo
+
+[demo/main.stet](demo/main.stet) is a whole rig with a 50 Hz loop, which you can copy. Build it with
+`stet build demo/main.stet -o tmp/demo`, and run `tmp/demo`.
+
+It brakes at once at Ctrl-C, Ctrl-Z, SIGUSR1, SIGUSR2, SIGALRM and every other signal that it can catch
+and that would end or suspend it. It then prints its rows so far, and ends with a status other than 0.
+Once the brake is on, a further signal may have its usual effect. **These still leave its motor running**
+until a watchdog acts:
+
+- SIGSTOP, SIGTTIN, SIGTTOU or a debugger suspends it. The middle two come when a background job uses
+  its terminal.
+- SIGKILL ends it, as when the system runs out of memory. So do a panic, a crash, and the signals that
+  Stet can't catch: SIGABRT, SIGBUS, SIGFPE, SIGILL, SIGSEGV, SIGSTKFLT, SIGSYS, SIGTRAP, and Linux's 32
+  and 33.
 
 ## What's proved
 
@@ -279,56 +306,40 @@ These rules are about the commands that the motor gets. They hold for all settin
 and requests, and for any number of ticks, stops and resumes in any order
 ([proved.stet](proved.stet)). Those about lengths, ends and top speeds are for a winch with limits.
 
-- From a stop until the next resume, every command is `brake(stopped)`.
 - The commanded rate changes by at most the ramp limit per tick, unless the command is to brake.
 - The winch is never told to reel in while the latest valid reading is above the cap.
-- It's never told to exceed a top speed.
-- It's never told to run toward an end faster than its ramp could stop it there, going by the last
-  length and the commands since.
-- The brake is commanded on the tick that measures a gust, and `signal_timeout` ticks after the last
-  valid reading or the last length. It's also on until the first length. Only those, an overload, the
-  end of the line and a stop brake a running winch.
-- The brake stays on until there have been `release_readings` calm readings since anything last called
-  for it. After a stop, they count from the resume. It releases on the last of them, or a tick later if
-  that was the winch's first tick.
-- The reported cause is the latest thing that called for the brake. If several do on one tick, it's
-  the first in the order above. Until anything has, a new winch reports `no_signal`.
-- A running winch gets as near to its aim as the ramp allows. The aim is worked out in this order:
-  1. It's the request. Above the cap, it's the relief rate if that's higher.
-  2. It's cut to the top speed.
-  3. Between a soft cap and the cap, a reel-in that's faster than the ramp limit is cut to exactly the
-     share above, or to the ramp limit if that's higher.
-  4. It's cut to the highest whole speed that the slowing can shed by the end that it's heading for.
-- `cut_by` names an end exactly when step 4 lowers the speed, and is `none` while the brake is on.
+- The brake is commanded on the very tick of a gust, a lost signal or any other cause in
+  [the table](#when-it-brakes). Nothing else brakes a running winch.
+- From a stop until the next resume, every command is `brake(stopped)`.
+- The winch is never told to exceed a top speed, or to run toward an end faster than its ramp could stop
+  it there, going by the last length and the commands since.
+- The brake stays on for the whole hold. It releases on the hold's last reading, or a tick later if that
+  was the winch's first tick.
+- The reported cause is the latest thing that called for the brake, with ties in the table's order.
+  Until anything has, a new winch reports `no_signal`.
+- A running winch gets as near as the ramp allows to exactly [the aim above](#how-it-chooses-a-rate), and
+  `cut_by` is as that section says.
 
-In case one of those rules is itself mistaken, these are stated and proved separately
-([harms.stet](harms.stet)):
+In case one of those rules is itself mistaken, these are stated and proved separately, in the order of
+[harms.stet](harms.stet):
 
-- Putting the brake on:
-  - A reading above the cap or `gust_tension` is never dismissed as a sensor fault.
-  - A new winch's first command is to brake.
-  - No request, stop or resume keeps the winch running after `signal_timeout` ticks with no reading, or
-    with no length.
-- Releasing the brake:
-  - A stopped winch is never told to run until it's resumed.
-  - After a reading above `gust_tension`, no stops or resumes get the winch to run in fewer than
-    `release_readings` ticks.
-  - Unless the winch is stopped, a steady line frees the brake. The winch is running, if only at
-    `run(0)`, after `release_readings` + 1 ticks with the same calm reading and the same length.
-  - If the lengths jump about instead, it runs on at least one of those ticks.
-- The ends of the line:
-  - If the line moves just as each tick commands, it's never driven further past an end than the
-    largest error in the lengths so far, however many go missing. A line that starts further past gets
-    no further.
-  - On a tick with a valid reading, a winch at rest moves only the way that it's asked, or to pay out
-    above the cap.
-- The soft cap:
-  - On a tick with a valid reading that isn't above the cap, a request to reel in never makes the winch
-    start or speed up a payout, or speed up beyond the request.
-  - On such a tick, a winch that isn't paying out and is asked to reel in does so at the ramp limit or
-    faster, unless it brakes, an end cuts its aim, or the request or the top speed is slower.
-  - All else being equal, a higher valid reading never makes a tick reel in faster, unless the lower one
-    would have braked.
+- **The brake goes on.** A reading above the cap or `gust_tension` is never dismissed as a sensor fault.
+  A new winch's first command is to brake. No request, stop or resume keeps the winch running after
+  `signal_timeout` ticks with no reading, or with no length.
+- **It isn't released early.** A stopped winch is never told to run until it's resumed. After a reading
+  above `gust_tension`, no stops or resumes get the winch to run in fewer than `release_readings` ticks.
+- **It doesn't stick.** Unless the winch is stopped, it's running, if only at `run(0)`, after
+  `release_readings` + 1 ticks with the same calm reading and the same length. If the lengths jump
+  about, it runs on at least one of those ticks.
+- **The ends hold.** If the line moves just as each tick commands, it's never driven further past an end
+  than the largest error in the lengths so far, however many go missing. A line that starts further past
+  gets no further. On a tick with a valid reading, a winch at rest moves only the way that it's asked, or
+  to pay out above the cap.
+- **A soft cap only eases off.** On a tick with a valid reading that isn't above the cap, a request to
+  reel in never makes the winch start or speed up a payout, or speed up beyond the request. If it isn't
+  paying out, it reels in at the ramp limit or faster, unless it brakes, an end cuts its aim, or the
+  request or the top speed is slower. All else being equal, a higher valid reading never makes a tick
+  reel in faster, unless the lower one would have braked.
 
 These are proved of `tick_by_hand`, for a winch in any state ([by_hand.stet](by_hand.stet)):
 
@@ -342,7 +353,7 @@ These are proved too:
   `resume` gives it none, and changes nothing unless the winch is stopped.
 - The package's own code in those three never allocates or frees memory, never panics and always ends.
 - `Command.rate` gives a command's rate, or 0 for the brake.
-- All settings that are in range are accepted, and no others can exist.
+- All settings that are in range are accepted, and no others can exist ([ranges.stet](ranges.stet)).
 - When the demo returns, its last command was `brake(stopped)`.
 - No public method that takes `edit self`, even one that's added later, changes its winch's settings.
   Only `resume` ends a stop. Only `step` changes the latest tension, the length or their timeouts. Only
@@ -351,43 +362,30 @@ These are proved too:
 ### Where the proofs stop
 
 - They end at `Motor.set`. They don't cover your driver, your tick rate, whether the sensors tell the
-  truth, or how fast the real brake bites.
-- **They don't show that a reel-in gains line.** Reeling in raises the tension, and above the cap the
-  winch pays out. It can let out more than it brings in if the wind is often above the cap, or is just
-  under it while the request, the top speed or an end keeps the reel-in below the ramp limit.
+  truth, how fast the real brake bites, or a program that stops calling the winch.
+- They don't show that a reel-in gains line.
 - They take each tick to move the line by its whole command, even if it's late or a stop cuts it short.
 - They count ticks, and not time. A loop that runs late ticks back to back rushes the ramp and the
   hold, so drop the missed ones, as the demo does.
 - They follow one winch, and take it to be all that commands the motor. A winch that replaces another
-  knows nothing of its stop, its hold or its last reading, so it misses a sharp rise across the change.
-- They don't cover a program that's killed, is suspended, or panics outside the package. Each leaves the
-  motor running until your watchdog acts.
-- Your driver's heap use is only checked if your program has the first example's two claims, and then
-  by `stet prove` or `stet release`. `stet build` doesn't check it, and nor does a JavaScript build.
+  knows nothing of its hold or its last reading, so it misses a sharp rise across the change.
+- Your driver's heap use is only checked if your program has `run_tick`'s two claims, and then by
+  `stet prove` or `stet release`. `stet build` doesn't check it, and nor does a JavaScript build.
 - A function that's added to kite_winch.stet could get around the rules, unless it's one of those
   `edit self` methods.
 
-### Checked at run time
+## What's only tested
 
-Settings are checked whenever they're built or changed, and ones that are out of range panic there. A
-constant that's out of range doesn't compile. `ramp_limit`, `signal_timeout` and `release_readings`
-are at least 1, `relief_rate` and `gust_rise` are at least 0, and
-`lowest_reading <= tension_cap <= gust_tension`. A soft cap is from `lowest_reading` to `tension_cap`.
-In the limits, `0 <= shortest <= longest <= 100_000_000`, the top speeds are from 1 to 1,000,000,
-`slowing` is from 1 to `ramp_limit`, and `ticks_per_second` is from 1 to 10,000.
+`stet test --scripts` runs the tests of these:
 
-### Only tested
-
-- The fakes, and reading a recording.
-- That a tick is quick at any limits. Its only loop is a search of 20 passes.
-- That a landing gets all the way to its end, and whether rounding trips the brake on the way.
-- That a soft cap spares the brake on a landing, and that a fast request gains line in a wind that's
-  within the cap. Both are tried in simple, steady winds.
-- That the compiler refuses a program that copies a `Winch`, builds one without `Winch.new` or sets
-  its fields, and one whose driver allocates under those two claims.
-- That the proofs refuse the harmful methods in [test/later_methods.sh](test/later_methods.sh).
-- This page's examples, and the demo's output and timing.
-- That the demo brakes at once at each signal that it catches, and then ends.
-
-[test/importer.sh](test/importer.sh) tries the refusals and the examples in a new project, so run the
-tests with `stet test --scripts`.
+- The fakes work, and read a recording, as described above.
+- A tick is quick at any limits. Its only loop is a search of 20 passes.
+- A landing gets all the way to its end. Whether rounding trips the brake on the way is only tested too.
+- A soft cap spares the brake on a landing, and a fast request gains line in a wind that's within the
+  cap. Both are tried in simple, steady winds.
+- This page's examples run in a new project. There the compiler refuses a program that copies a `Winch`,
+  builds one without `Winch.new` or sets its fields, and one whose driver allocates under `run_tick`'s
+  claims ([test/importer.sh](test/importer.sh)).
+- The proofs refuse the harmful methods in [test/later_methods.sh](test/later_methods.sh).
+- The demo prints the right rows, and keeps to its tick rate. It brakes at once at each signal that it
+  catches, and then ends.

@@ -76,3 +76,18 @@ test "even with the shortest hold, an overload waits for a resume before it's re
   winch.resume()
   expect ticks_by_hand(edit winch, 1, 901) == [:run(100)]
 }
+
+test "a resume only starts the winch once its sensor is back" {
+  var winch = Winch.new(usual)
+  expect tick_by_hand(edit winch, none, -800, none) == :brake(:no_signal)
+
+  winch.resume()  // This is too soon, so the next tick stops the winch again.
+  expect tick_by_hand(edit winch, none, -800, none) == :brake(:no_signal)
+  for _ in 0..100 {
+    expect tick_by_hand(edit winch, 500, -800, none) == :brake(:stopped)
+  }
+
+  winch.resume()
+  expect tick_by_hand(edit winch, 500, -800, none) == :brake(:stopped)
+  expect tick_by_hand(edit winch, 500, -800, none) == :run(-100)
+}

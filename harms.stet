@@ -1,6 +1,6 @@
 // Proves that the worst things can't happen to a winch, whatever has happened to it before. These
 // claims use none of vocabulary.stet's spec functions, so a mistake in the rules of a run can't
-// hide here. README.md lists them in the same groups and order.
+// hide here. README.md lists them in the same order.
 part of proved
 
 // ---- Putting the brake on ----

@@ -7,8 +7,8 @@ package=$PWD
 rig=$(mktemp -d)
 trap 'rm -rf "$rig"' EXIT
 cd "$rig"
-mkdir src
-cp "$package/package.stet" .
+stet new my_rig tool empty
+cd my_rig
 stet add "$package" rig/kite_winch
 
 # Each example's opening fence names the file that it goes in. This prints all of one file's.
@@ -28,7 +28,7 @@ test -s src/main.tests
 stet prove
 stet test
 stet run src/main.stet > printed
-printf '%s\n' 'brake(no_signal)' 'run(100)' 'run(200)' 'run(250)' 'brake(gust)' | diff - printed
+examples_for printed | diff - printed
 rm src/main.tests
 
 # The restart by hand that a rig copies has to be the one that the package checks.
