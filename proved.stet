@@ -55,9 +55,10 @@ pub fn run(settings: Settings, events: [Event], edit cut_by: End?) -> List<Comma
   claim if settings.limits is some(limits) { -limits.top_reel_in <= rate <= limits.top_payout }
   claim if event is :tick(_) { can_stop(settings, length, rate) }
 
-  // A lost length puts the brake on too. After that, a gust, a lost signal or a stop, it stays on
-  // until the line has been calm.
+  // A lost length puts the brake on too.
   claim if has_lost_length(settings, events) { is_braked }
+
+  // After a gust, a lost signal, a lost length or a stop, it stays on until the line has been calm.
   claim if calm_readings(settings, events) < settings.release_readings { is_braked }
 
   // Nothing else stops a running winch, unless the ramp couldn't end a reel-in above the cap, or
